@@ -1,0 +1,139 @@
+// Kaplan-Meier survival curves, allowing for converters that were first seen late or left running.
+
+import ./evidence { Evidence, Stretch }
+
+// A probability, in whole parts of `certain`, so that no float's rounding can make a curve rise.
+pub type Chance = Int where 0 <= it <= certain
+pub const certain = 1_000_000_000_000_000
+
+// One step of a curve, which covers the ages since the step before it.
+pub data Step {
+  age: Duration,
+  watched: Size,
+  completed: Size,
+  running: Chance,  // the chance of running on past this age
+} where watched > 0, completed <= watched
+
+// The chance that a converter which has reached the age `start` is still running at each later age.
+// It ends at the first age at which nothing was watched, since anything could have happened there.
+pub type Curve { pub readonly start: Duration, pub readonly steps: List<Step> }
+  claim every step in @steps { @start < step.age }
+  claim every i in 0..@steps.size {
+    every j in i + 1..@steps.size {
+      @steps[i].age < @steps[j].age and @steps[i].running >= @steps[j].running
+    }
+  }
+
+pub spec fn is_watched(stretches: [Stretch], age: Duration) -> Bool {
+  any stretch in stretches { stretch.from < age and age <= stretch.to }
+}
+
+spec fn falls_by_shares(steps: [Step]) -> Bool {
+  every i, step in steps {
+    before = if i == 0 { certain } else { steps[i - 1].running }
+    step.running == before * (step.watched - step.completed) / step.watched
+  }
+}
+
+pub fn Curve.from_age(evidence: Evidence, start: Duration) -> Curve {
+  claim result.start == start
+
+  // The curve has no age at which nothing was watched.
+  claim every age: Duration {
+    if start < age <= result.end() { is_watched(evidence.stretches, age) }
+  }
+
+  // It steps over no completion.
+  claim every stretch in evidence.stretches {
+    if start < stretch.to <= result.end() {
+      any step in result.steps { step.age == stretch.to }
+    }
+  }
+
+  // Each step falls by the share of the watched converters that completed at it.
+  claim every step in result.steps {
+    step.watched == evidence.watched_at(step.age)
+      and step.completed == evidence.completed_at(step.age)
+  }
+
+  claim falls_by_shares(result.steps)
+
+  var steps = List<Step>(), reached = start, running: Chance = certain
+  while evidence.next_change(reached) is some(age) {
+    invariant reached == (steps.last()?.age else start) and start <= reached
+    invariant running == (steps.last()?.running else certain)
+    invariant every step in steps { start < step.age <= reached and step.running >= running }
+    invariant every i in 0..steps.size {
+      every j in i + 1..steps.size {
+        steps[i].age < steps[j].age and steps[i].running >= steps[j].running
+      }
+    }
+
+    invariant every passed: Duration {
+      if start < passed <= reached { is_watched(evidence.stretches, passed) }
+    }
+
+    invariant every stretch in evidence.stretches {
+      if start < stretch.to <= reached {
+        any step in steps { step.age == stretch.to }
+      }
+    }
+
+    invariant falls_by_shares(steps)
+
+    watched = evidence.watched_at(age)
+    if watched == 0 { break }
+    prove is_watched(evidence.stretches, age)
+
+    completed = evidence.completed_at(age)
+    running =
+      running.mul_div(watched - completed, watched, :floor) else panic("a share of a chance fits")
+    steps.push(Step { age, watched, completed, running })
+    reached = age
+  }
+
+  Curve { start, steps }
+}
+
+// Gaps in the evidence split it into several curves, which can't be joined. This returns the one
+// with the most completions, or the youngest of those that tie. It's none if there's no evidence.
+pub fn Curve.best(evidence: Evidence) -> Curve? {
+  var best: Curve? = none, reached = 0s
+  while evidence.first_start_from(reached) is some(start) {
+    curve = Curve.from_age(evidence, start)
+    reached = curve.end()
+    if best is some(earlier) and earlier.completions() >= curve.completions() { continue }
+    best = curve
+  }
+
+  best
+}
+
+pub fn Curve.end(self) -> Duration { @steps.last()?.age else @start }
+pub fn Curve.completions(self) -> Int { @steps.sum(step => step.completed) }
+
+// Returns the chance of outlasting the evidence.
+pub fn Curve.unfinished(self) -> Chance { @steps.last()?.running else certain }
+
+// Returns the chance of running on past this age, or none if the evidence doesn't say.
+pub fn Curve.running_at(self, age: Duration) -> Chance? {
+  claim (result is not none) == (@start <= age and (age <= @end() or @unfinished() == 0))
+  claim if result is some(running) { running >= @unfinished() }
+
+  if age < @start or (age > @end() and @unfinished() > 0) { return none }
+  passed = @steps.partition_point(step => step.age <= age)
+  if passed == 0 { certain } else { @steps[passed - 1].running }
+}
+
+pub proof fn never_rises(curve: Curve, younger: Duration, older: Duration) {
+  require younger <= older
+  claim if curve.running_at(younger) is some(before) and curve.running_at(older) is some(after) {
+    after <= before
+  }
+}
+
+// Returns the chance that a converter of this age completes within `soon`, or none if the evidence
+// doesn't cover that time. Younger ages play no part, so gaps among them don't matter.
+pub fn chance_of_completing(evidence: Evidence, age: Duration, soon: Duration) -> Chance? {
+  certain - try Curve.from_age(evidence, age).running_at(age + soon)
+}
