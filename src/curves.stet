@@ -28,6 +28,12 @@ pub spec fn is_watched(stretches: [Stretch], age: Duration) -> Bool {
   any stretch in stretches { stretch.from < age and age <= stretch.to }
 }
 
+pub spec fn has_no_gap(stretches: [Stretch], curve: Curve) -> Bool {
+  every age: Duration {
+    if curve.start < age <= curve.end() { is_watched(stretches, age) }
+  }
+}
+
 spec fn falls_by_shares(steps: [Step]) -> Bool {
   every i, step in steps {
     before = if i == 0 { certain } else { steps[i - 1].running }
@@ -37,11 +43,7 @@ spec fn falls_by_shares(steps: [Step]) -> Bool {
 
 pub fn Curve.from_age(evidence: Evidence, start: Duration) -> Curve {
   claim result.start == start
-
-  // The curve has no age at which nothing was watched.
-  claim every age: Duration {
-    if start < age <= result.end() { is_watched(evidence.stretches, age) }
-  }
+  claim has_no_gap(evidence.stretches, result)
 
   // It steps over no completion.
   claim every stretch in evidence.stretches {
@@ -98,6 +100,8 @@ pub fn Curve.from_age(evidence: Evidence, start: Duration) -> Curve {
 // Gaps in the evidence split it into several curves, which can't be joined. This returns the one
 // with the most completions, or the youngest of those that tie. It's none if there's no evidence.
 pub fn Curve.best(evidence: Evidence) -> Curve? {
+  claim if result is some(curve) { has_no_gap(evidence.stretches, curve) }
+
   var best: Curve? = none, reached = 0s
   while evidence.first_start_from(reached) is some(start) {
     curve = Curve.from_age(evidence, start)

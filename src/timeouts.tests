@@ -1,0 +1,86 @@
+import ./evidence { Stretch }
+import ./samples { completed, left_running }
+
+const percent = certain / 100
+const usual = Policy { max_loss: percent, max_stuck: 5 * percent }
+
+fn advice_for(take stretches: List<Stretch>, policy: Policy = usual) -> Text {
+  analysis = analyze(Evidence.new(stretches), policy) else return "no evidence"
+  match analysis.advice {
+    :give_up(chosen) => "{chosen.timeout}"
+    :no_timeout(reason) => copy reason.name
+  }
+}
+
+test "each timeout is compared by what it saves and what it loses" {
+  evidence = Evidence.new(completed(8, 4s) + completed(1, 8s) + left_running(1, 20s))
+  comparisons = compare(evidence, Curve.from_age(evidence, 0s))
+  expect comparisons.map(each => each.timeout) == [100ms, 200ms, 500ms, 1s, 2s, 5s, 10s]
+
+  five = comparisons[5]
+  expect five.stopped == 20 * percent and five.lost == 10 * percent
+  expect five.saved_seconds.to_fixed(3) == "1.800" and five.saved_share.to_fixed(3) == "0.300"
+}
+
+test "gives up on a few that hang" {
+  expect advice_for(completed(195, 45s) + left_running(5, 3h)) == "60s"
+}
+
+test "waits for slow converters, unless losing them is allowed" {
+  stretches = completed(190, 45s) + completed(4, 8m) + left_running(6, 3h)
+  expect advice_for(stretches) == "600s"
+  expect advice_for(stretches, Policy { ..usual, max_loss: 2 * percent }) == "60s"
+}
+
+test "unfinished converters count as lost until they can be called stuck" {
+  quick = completed(195, 45s)
+  expect advice_for(quick + left_running(5, 119s)) == "loses_too_many"
+  expect advice_for(quick + left_running(5, 120s)) == "60s"
+  expect advice_for(quick + left_running(4, 3h)) == "loses_too_many"
+  expect advice_for(quick + left_running(11, 3h)) == "loses_too_many"
+  expect advice_for(quick + left_running(5, 3h), Policy { ..usual, max_stuck: 0 })
+    == "loses_too_many"
+  expect advice_for(quick + left_running(1, 3h)) == "60s"
+}
+
+test "nothing is called stuck if an older converter completed beyond a gap" {
+  stretches = completed(195, 45s) + left_running(5, 1h) + completed(1, 4h, from: 3h)
+  expect advice_for(stretches) == "loses_too_many"
+}
+
+test "recommends nothing from thin evidence" {
+  lax = Policy { max_loss: 50 * percent, max_stuck: 0 }
+  expect advice_for([]) == "no evidence"
+  expect advice_for(completed(19, 45s) + left_running(1, 3h), lax) == "too_few_completions"
+  expect advice_for(completed(20, 45s) + left_running(1, 3h), lax) == "60s"
+}
+
+test "recommends nothing beyond the last age that was watched" {
+  expect advice_for(completed(500, 45s)) == "loses_too_many"
+  expect advice_for(completed(500, 45s) + left_running(9, 3h, from: 2h)) == "loses_too_many"
+}
+
+test "a timeout has to save a larger share than it loses" {
+  expect advice_for(completed(199, 55s) + completed(1, 61s)) == "saves_too_little"
+}
+
+test "converters that hang asleep are given up on, since that loses nothing" {
+  asleep = List.filled(5, Stretch { from: 0s, to: 3h })
+  expect advice_for(completed(195, 45s) + asleep) == "60s"
+}
+
+// When every life is seen from its start, the loss can be counted with no curve at all.
+test "a recommended timeout would have lost no more of these very converters than was allowed" (
+  lives: List<u8>,
+  allowed_percent: u8,
+) {
+  allowed = Int(allowed_percent) % 101
+  var stretches = completed(20, 1s) + left_running(5, 1h)
+  for life in lives { stretches.append(completed(1, (Int(life) + 1) * 1s)) }
+
+  policy = Policy { max_loss: allowed * percent, max_stuck: certain }
+  analysis = analyze(Evidence.new(stretches), policy) else panic("there is evidence")
+  :give_up(chosen) = analysis.advice else panic("five minutes would lose nothing")
+  lost = stretches.count(stretch => stretch.completes and stretch.to > chosen.timeout)
+  expect lost * 100 <= allowed * stretches.size
+}
