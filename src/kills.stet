@@ -1,0 +1,37 @@
+// The intake system's list of the converters that it killed.
+
+import csv
+import ./records { Pid }
+
+// A kill may be written down a little before or after it takes effect.
+pub const leeway = 5m
+
+// A kill with no time applies to every converter that had its process id.
+pub data Kill { pid: Pid, time: Moment? }
+Kill is csv.Csv
+
+pub fn Kill.could_be_between(self, earliest: Moment, latest: Moment) -> Bool {
+  time = @time else return true
+  earliest - leeway <= time <= latest + leeway
+}
+
+pub type Kills { pub readonly by_pid: Map<Pid, List<Kill>> }
+
+pub fn Kills.of(kills: [Kill]) -> Kills {
+  claim every kill in kills {
+    result.by_pid.get(kill.pid) is some(listed) and listed.has(kill)
+  }
+
+  var by_pid = Map<Pid, List<Kill>>()
+  for kill in kills { by_pid.get_or_insert(kill.pid, []).push(kill) }
+  Kills { by_pid }
+}
+
+pub fn Kills.includes(self, pid: Pid, earliest: Moment, latest: Moment) -> Bool {
+  listed = @by_pid.get(pid) else return false
+  listed.any(kill => kill.could_be_between(earliest, latest))
+}
+
+pub fn parse(text: Str) -> List<Kill> {
+  csv.decode<Kill>(text, ',', csv.RecordOptions { allow_missing: ["time"], trim_cells: true })
+}
