@@ -1,0 +1,113 @@
+// Puts one converter's life together from its records, and decides whether it completed.
+
+import ./evidence { Stretch }
+import ./kills { Kills }
+import ./records { Ending, Pid, Reading, Record }
+
+pub type Fate = completed | killed | left_running
+
+// A record covers ages that an earlier one did, so the converter would be counted twice.
+pub data Overlap { pid: Pid }
+
+pub type Converter {
+  // These come from the first record. A converter that changed groups as it aged would leave only
+  // the quick ones in its first group.
+  pub readonly program: Text,
+  pub readonly input_bytes: Size?,
+  pub readonly pid: Pid,
+  pub readonly first_seen: Duration,
+
+  // The wall clock's times between which it may have been alive.
+  pub readonly earliest: Moment,
+  pub readonly latest: Moment,
+
+  // What the latest record says.
+  pub readonly last_alive: Reading,
+  pub readonly ending: Ending,
+  survived: List<Stretch>,
+}
+  claim @first_seen <= @last_alive.age
+  claim every stretch in @survived {
+    not stretch.completes and @first_seen <= stretch.from and stretch.to <= @last_alive.age
+  }
+
+pub fn Converter.new(record: Record) -> Converter {
+  claim result.first_seen == record.readings[0].age and result.ending == record.ending
+
+  var converter = Converter {
+    program: record.program,
+    input_bytes: record.input_bytes,
+    pid: record.process.pid,
+    first_seen: record.readings[0].age,
+    earliest: record.started,
+    latest: record.started,
+    last_alive: record.readings[0],
+    ending: record.ending,
+    survived: [],
+  }
+
+  converter.add(record) catch _ { panic("a record doesn't start before its own first reading") }
+  converter
+}
+
+// If the record starts after the one before it ended, the ages in between weren't watched.
+pub fn Converter.add(edit self, record: Record) {
+  claim @first_seen == old @first_seen
+  claim if succeeds { @ending == record.ending }
+
+  if record.readings[0].age < @last_alive.age { fail Overlap { pid: @pid } }
+  @last_alive = record.readings[0]
+  for reading in record.readings[1..] {
+    @survived.push(between(@last_alive, reading, completes: false))
+    @last_alive = reading
+  }
+
+  @ending = record.ending
+  last_age = if record.ending is :exited(gone) { gone.age } else { @last_alive.age }
+  @earliest = min(@earliest, record.started)
+  @latest = max(@latest, record.started + last_age)
+}
+
+fn between(earlier: Reading, later: Reading, completes: Bool) -> Stretch {
+  Stretch {
+    from: earlier.age,
+    to: later.age,
+    completes,
+    processor: later.processor - earlier.processor,
+  }
+}
+
+pub fn Converter.fate(self, kills: Kills) -> Fate {
+  if kills.includes(@pid, @earliest, @latest) { return :killed }
+  match @ending {
+    :running => :left_running
+    :signaled => :killed
+    :exited(_) => :completed
+  }
+}
+
+// A completion is dated to the sample that found the converter gone, so it's never too early. Any
+// other converter counts only up to the last sample that found it alive.
+pub fn Converter.stretches(self, kills: Kills) -> List<Stretch> {
+  // It completes once if it was found to have gone and isn't listed, and otherwise never.
+  claim result.count(stretch => stretch.completes)
+    == if @ending is :exited(_) and not kills.includes(@pid, @earliest, @latest) { 1 } else { 0 }
+
+  // One that's still running, or whose id is listed for a time in its life, never completes.
+  claim if @ending is :running { not result.any(stretch => stretch.completes) }
+  claim every kill in kills.by_pid.get(@pid) else [] {
+    if kill.time is none or (kill.time is some(time) and @earliest <= time <= @latest) {
+      not result.any(stretch => stretch.completes)
+    }
+  }
+
+  claim every stretch in result {
+    @first_seen <= stretch.from and (stretch.completes or stretch.to <= @last_alive.age)
+  }
+
+  if @fate(kills) is :completed and @ending is :exited(gone) {
+    return @survived + [between(@last_alive, gone, completes: true)]
+  }
+
+  @survived
+}

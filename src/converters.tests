@@ -1,0 +1,64 @@
+import ./kills { Kill }
+import ./records { ProcessKey }
+
+const noon = Moment.from_seconds(1_799_409_600)
+
+fn reading(seconds: Int) -> Reading { Reading { age: seconds * 1s, processor: seconds * 500ms } }
+
+fn record(ages: [Int], ending: Ending, started: Moment = noon) -> Record {
+  Record {
+    process: ProcessKey { pid: 7, start_ticks: 100 },
+    started,
+    program: "ocr",
+    input_bytes: 5,
+    readings: ages.map(reading),
+    ending,
+  }
+}
+
+fn describe(converter: Converter, listed: [Kill] = []) -> Text {
+  kills = Kills.of(listed)
+  parts = converter.stretches(kills).map(stretch => {
+    "{stretch.from.seconds()}-{stretch.to.seconds()}{if stretch.completes { "!" } else { "" }}"
+  })
+
+  "{converter.fate(kills).name} {parts.join(" ")}"
+}
+
+test "only a converter that exited completes" {
+  expect describe(Converter.new(record([5, 9], :exited(reading(10))))) == "completed 5-9 9-10!"
+  expect describe(Converter.new(record([5, 9], :running))) == "left_running 5-9"
+  expect describe(Converter.new(record([5, 9], :signaled))) == "killed 5-9"
+}
+
+test "a listed converter counts only while it was seen alive" {
+  converter = Converter.new(record([5, 3599], :exited(reading(3600))))
+  expect describe(converter, [Kill { pid: 7, time: noon + 1h }]) == "killed 5-3599"
+  expect describe(converter, [Kill { pid: 7, time: noon + 2h }]) == "completed 5-3599 3599-3600!"
+}
+
+test "a kill is matched even if the clock was set while the converter ran" {
+  var converter = Converter.new(record([1, 60], :running))
+  converter.add(record([60], :exited(reading(61)), started: noon - 3h))
+  expect converter.fate(Kills.of([Kill { pid: 7, time: noon - 3h + 61s }])) == :killed
+}
+
+test "the ages between two watches don't count, and the group stays the first one" {
+  var converter = Converter.new(record([1, 60], :running))
+  converter.add(record([60, 120], :running))
+  converter.add(Record { ..record([500, 510], :exited(reading(511))), input_bytes: none })
+  expect describe(converter) == "completed 1-60 60-120 500-510 510-511!"
+  expect converter.input_bytes == 5
+  expect converter.stretches(Kills.of([])).map(each => each.processor) == [29.5s, 30s, 5s, 500ms]
+}
+
+test "a converter that's seen again hadn't completed" {
+  var converter = Converter.new(record([1], :exited(reading(2))))
+  converter.add(record([8, 9], :running))
+  expect describe(converter) == "left_running 8-9"
+}
+
+test "a record can't be counted twice" {
+  var converter = Converter.new(record([1, 60], :running))
+  expect converter.add(record([1, 60], :running)) fails Overlap { pid: 7 }
+}
