@@ -1,0 +1,53 @@
+import ./evidence { Stretch }
+import ./groups { Counts }
+import ./samples { Sample, completed, evidence_of, left_running }
+
+const usual = Policy { max_loss: certain / 100, max_stuck: certain / 20 }
+
+fn group_of(take evidence: Evidence) -> Group {
+  counts = Counts { completed: 194, killed: 1, left_running: 5 }
+  Group { program: "ocr", size: :medium, counts, evidence }
+}
+
+fn report_on(take stretches: List<Stretch>) -> Text {
+  describe(group_of(Evidence.new(stretches)), usual, 1m)
+}
+
+test "shows the curve, the timeouts and the recommendation" {
+  stretches = completed(150, 25s) + completed(43, 100s) + completed(1, 8m) + left_running(6, 15m)
+  expect report_on(stretches) == """
+    ocr, inputs of 1 MB to 10 MB
+    200 converters: 194 completed, 1 killed, 5 left running.
+    The evidence covers ages 0s to 15m. Shares are of the converters that reach 0s.
+
+                    Still                        Completes  Completions   Processor
+    Age  Watched  running                        within 1m         lost  time saved
+    20s      200     100%  ####################      75.0%        97.0%       71.3%
+    30s       50    25.0%  #####                        0%        22.0%       62.3%
+     1m       50    25.0%  #####                     86.0%        22.0%       51.5%
+     2m        7     3.5%  #                            0%         0.5%       36.2%  <- give up
+     5m        7     3.5%  #                            0%         0.5%       27.1%
+    10m        6     3.0%  #                            0%           0%       12.9%
+    15m        6     3.0%  #
+
+    Give up after 2m. That loses the completions of 0.5% of documents.
+    It saves 36.2% of the processor time up to age 15m, or 25.2s a document.
+    Another 3.0% are still running at 15m. If they would have completed, they're lost too.
+
+    """
+}
+
+test "says why there's no recommendation" {
+  expect report_on([]).ends_with("none was watched for long enough.\n")
+  expect report_on(completed(3, 5s)).ends_with("it takes 20 completions, and the curve has 3.\n")
+  expect report_on(completed(30, 5s)).ends_with("is known to lose 1.0% or less.\n")
+  expect report_on(completed(199, 55s) + completed(1, 61s)).ends_with("share than it saves.\n")
+}
+
+test "says when it leaves out ages beyond a gap" {
+  expect report_on(completed(3, 5s) + left_running(1, 2h, from: 1h)).contains("a gap separates")
+}
+
+test "any evidence can be described" (samples: List<Sample>) {
+  expect not describe(group_of(evidence_of(samples)), usual, 2s).contains("NaN")
+}
