@@ -1,0 +1,85 @@
+// Tells whether a process is a converter, and how large its input is.
+
+import file_details
+import io
+import system { FileTime }
+import unix { Metadata }
+import ./processes { Status }
+import ./records { Pid }
+
+pub data Identity { program: Text, input_bytes: Size? }
+
+// A version may follow these, as in python3.12.
+const interpreters: List<Text> = [
+  "sh", "bash", "dash", "python", "perl", "ruby", "php", "node", "java",
+]
+
+const kernel_name_bytes = 15
+
+// A start time is rounded down to a tick, so a file from just before it can seem to be later.
+const start_error = 20ms
+
+// Returns none if the process runs none of these programs, or if its command can't be read.
+pub fn identify(status: Status, started: Moment, programs: [Text]) -> Identity? {
+  pid = status.key.pid
+  command = io.read("/proc/{pid}/cmdline") catch _ { return none }
+  if command.is_empty() { return none }  // It's a kernel thread, or is starting or ending.
+
+  words = (command.strip_suffix("\0") else command).split('\0').map(system.decode_file_name)
+  for program in programs {
+    position = position_of(program, status.name, words) else continue
+    return Identity { program, input_bytes: input_size(pid, words[position + 1..], started) }
+  }
+
+  none
+}
+
+fn file_name(path: Str) -> Str { path.cut_last('/').1 else path }
+
+// Returns which word of a command names the program, if that's what the command runs. It isn't
+// enough to mention it, as `man ocr` and `timeout 9 ocr` do.
+fn position_of(program: Str, kernel_name: Str, words: [Text]) -> Int? {
+  first = file_name(try words.first())
+  if first == program { return 0 }
+
+  // The kernel names a script after its own file, though the command begins with its interpreter.
+  if kernel_name == program.first_bytes(kernel_name_bytes) {
+    if words.find_where(word => file_name(word) == program) is some(position) { return position }
+  }
+
+  if not interpreters.has(first.trim_chars(ascii_set("0123456789."))) { return none }
+  for position in 1..words.size {
+    word = words[position]
+    if word == "-c" { return none }
+    if not word.starts_with("-") {
+      return if file_name(word) == program { position } else { none }
+    }
+  }
+
+  none
+}
+
+// The input is the largest file that the arguments name, or else the file on standard input.
+fn input_size(pid: Pid, arguments: [Text], started: Moment) -> Size? {
+  sizes = arguments.filter_map(argument => {
+    name = if argument.starts_with("-") { try argument.cut('=').1 } else { argument[..] }
+
+    // These links lead to the folders that the converter sees, even in a container.
+    base = if name.starts_with("/") { "root" } else { "cwd" }
+    size_if_input(system.any_path("/proc/{pid}/{base}/{name}"), started)
+  })
+
+  sizes.max() else size_if_input(system.any_path("/proc/{pid}/fd/0"), started)
+}
+
+// Most arguments aren't files at all, so no failure to look one up is worth reporting.
+fn size_if_input(path: Path, started: Moment) -> Size? {
+  file = try (file_details.metadata(path, follow: true) catch _ { return none })
+  if file.kind is :file and not is_written_since(file, started) { Size.of(file.size) } else { none }
+}
+
+// Such a file is an output. Both times have to say so, since a client's document may be dated in
+// the future, and renaming a file updates `changed`.
+fn is_written_since(file: Metadata, started: Moment) -> Bool {
+  min(file.modified, file.changed) > FileTime.of(started + start_error)
+}

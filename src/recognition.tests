@@ -1,0 +1,58 @@
+import system { FakeDisk }
+import ./records { ProcessKey }
+
+fn find(program: Str, kernel_name: Str, command: Str) -> Int? {
+  position_of(program, kernel_name, command.words().map(word => copy word))
+}
+
+test "finds a program that's run directly, or as a script" {
+  expect find("ocr", "ocr", "/usr/bin/ocr a.pdf") == 0
+  expect find("ocr", "ocr", "/usr/bin/tclsh ./ocr a.pdf") == 1
+  expect find("ocr.py", "python3.12", "python3.12 -u /opt/ocr.py a.pdf") == 2
+  expect find("tika.jar", "java", "java -Xmx1g -jar tika.jar a.pdf") == 3
+  expect find("convert-statements", "convert-stateme", "awk -f ./convert-statements a") == 2
+}
+
+test "a command that only mentions the program isn't it" {
+  expect find("ocr", "man", "man ocr") is none
+  expect find("ocr", "timeout", "timeout 9 ocr a.pdf") is none
+  expect find("ocr", "sh", "sh -c ocr") is none
+  expect find("ocr.py", "python3", "python3 lint.py ocr.py") is none
+  expect find("ocr", "ocr2", "ocr2 a.pdf") is none
+  expect find("convert-statements", "convert-stateme", "convert-statements-v2 a") is none
+}
+
+with Fs, Disk, FileInfo, FileControl = FakeDisk.new()
+
+fn identify_command(command: Str) -> Identity? {
+  Fs.files["/proc/7/cmdline"] = command.replace(" ", "\0").into_bytes()
+  key = ProcessKey { pid: 7, start_ticks: 0 }
+  status = Status { key, name: "x", parent: 1, state: :alive, processor: 0s }
+  identify(status, FileTime.from_nanos(Fs.time).moment() + 1s, ["pdf", "ocr"])
+}
+
+test "the input is the largest file among the arguments, or else standard input" {
+  for (path, size) in [("cwd/ocr", 900), ("cwd/a.ini", 10), ("cwd/in", 200), ("root/d/in", 300)] {
+    Fs.files["/proc/7/{path}"] = List.filled(size, u8(0))
+  }
+
+  expect identify_command("sh ocr -c a.ini in out ")
+    == Identity { program: "ocr", input_bytes: 200 }
+  expect identify_command("ocr --from=/d/in ")?.input_bytes == 300
+  expect identify_command("ocr missing /d  ") == Identity { program: "ocr", input_bytes: none }
+
+  Fs.files["/proc/7/fd/0"] = List.filled(500, u8(0))
+  expect identify_command("ocr ")?.input_bytes == 500
+  expect identify_command("ocr in ")?.input_bytes == 200
+  expect identify_command("") is none and identify_command("cat in ") is none
+}
+
+test "a file is an output only if it was written after the converter started" {
+  Fs.files["in"] = []
+  file = file_details.metadata("in", follow: true) else panic("it was just made")
+  (before, after) = (FileTime.from_seconds(99), FileTime.from_seconds(101))
+  started = Moment.from_seconds(100)
+  expect is_written_since(Metadata { ..file, modified: after, changed: after }, started)
+  expect not is_written_since(Metadata { ..file, modified: before, changed: after }, started)
+  expect not is_written_since(Metadata { ..file, modified: after, changed: before }, started)
+}
