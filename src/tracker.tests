@@ -1,0 +1,142 @@
+import ./groups { History }
+import ./kills { Kills }
+import ./processes { State }
+import ./records { Batch }
+
+fn process(
+  pid: Int,
+  name: Str = "ocr",
+  start: Int = 0,
+  parent: Int = 1,
+  state: State = :alive,
+  processor: Duration = 0s,
+) -> Status {
+  Status { key: ProcessKey { pid, start_ticks: start * 100 }, name, parent, state, processor }
+}
+
+fn Tracker.see(edit self, second: Int, statuses: [Status], unreadable: [Pid] = []) {
+  snapshot = Snapshot {
+    began: second * 1s,
+    finished: second * 1s,
+    boot_time: Moment.epoch(),
+    statuses: Map.of(statuses, status => (status.key.pid, status)),
+    unreadable: Set.of(unreadable),
+  }
+
+  @observe(snapshot, (status, _) => {
+    if status.name == "ocr" { Identity { program: "ocr", input_bytes: none } } else { none }
+  })
+}
+
+fn Tracker.summary(edit self) -> List<Text> {
+  @take_records().map(record => {
+    ages = record.readings.map(reading => "{reading.age.seconds()}").join(" ")
+    ending = match record.ending {
+      :running => "running"
+      :signaled => "signaled"
+      :exited(gone) => "gone by {gone.age.seconds()}"
+    }
+
+    "{record.process.pid}: {ages} {ending}"
+  })
+}
+
+test "converters count from their age when first seen, and the rest are left running" {
+  var tracker = Tracker.new(3s)
+  tracker.see(100, [process(7, start: 40), process(9, "cat")])
+  tracker.see(101, [process(7, start: 40), process(8, start: 100)])
+  tracker.see(102, [process(8, start: 100)])
+  expect tracker.summary() == ["7: 60 61 gone by 62", "8: 1 2 running"]
+
+  tracker.see(103, [process(8, start: 100)])
+  expect tracker.summary() == ["8: 2 3 running"]
+}
+
+test "a reused id is a new converter, and a new name isn't" {
+  var tracker = Tracker.new(3s)
+  tracker.see(1, [process(7), process(8)])
+  tracker.see(2, [process(7, start: 2), process(8, "engine")])
+  expect tracker.summary() == ["7: 1 gone by 2", "8: 1 2 running", "7: 0 running"]
+}
+
+test "a zombie has ended, once" {
+  var tracker = Tracker.new(3s)
+  tracker.see(1, [process(7), process(8)])
+  for second in 2..4 {
+    tracker.see(second, [process(7, state: :exited), process(8, state: :signaled)])
+  }
+
+  expect tracker.summary() == ["7: 1 gone by 2", "8: 1 signaled"]
+}
+
+test "nothing is concluded from a stall, or from a process that can't be read" {
+  var tracker = Tracker.new(3s)
+  tracker.see(1, [process(7), process(8), process(9)])
+  tracker.see(5, [process(8), process(9)])
+  tracker.see(6, [process(8)], unreadable: [9])
+  tracker.see(7, [])
+  expect tracker.summary()
+    == ["7: 1 running", "8: 1 running", "9: 1 running", "9: 5 running", "8: 5 6 gone by 7"]
+}
+
+test "workers add to their converter's processor time, and never become converters" {
+  var tracker = Tracker.new(3s)
+  shell = process(3, "sh", start: 1, parent: 7, processor: 20ms)
+  worker = process(2, start: 2, parent: 3, processor: 300ms)
+  tracker.see(2, [worker, shell, process(7, processor: 1s)])
+  tracker.see(3, [Status { ..worker, parent: 1 }, process(7, processor: 1s)])
+  tracker.see(4, [Status { ..worker, parent: 1, processor: 2s }, process(7, processor: 1s)])
+  tracker.see(5, [Status { ..worker, parent: 1, processor: 2s }])
+
+  [record] = tracker.take_records() else panic("there should be one converter")
+  expect record.readings.map(reading => reading.processor) == [1320ms, 1320ms, 3s]
+}
+
+test "a long life keeps few readings" {
+  var tracker = Tracker.new(3s)
+  for second in 1..=3600 { tracker.see(second, [process(7)]) }
+  readings = tracker.take_records()[0].readings
+  expect readings.size < 40 and readings[0].age == 1s and readings.last()?.age == 1h
+}
+
+type Second = Int where 0 <= it <= 15
+data Life { start: Second, length: Second }
+type Action = sample | sample_and_save | miss | crash
+
+// The model says that a converter counts in a second only if one observer sampled at both of its
+// ends and saved the result.
+test "whenever the observer stops, the evidence is just what it saw" (
+  lives: List<Life>,
+  actions: List<Action>,
+) {
+  var history = History.new(), tracker = Tracker.new(1s)
+  var saved = List<Int>(), unsaved = List<Int>(), has_just_sampled = false
+  for second, action in actions {
+    if action is :crash { (tracker, unsaved) = (Tracker.new(1s), []) }
+    if action is :sample | :sample_and_save {
+      var alive = List<Status>()
+      for index, life in lives {
+        if life.start <= second <= life.start + life.length {
+          alive.push(process(index + 2, start: life.start))
+        }
+      }
+
+      tracker.see(second, alive)
+      if has_just_sampled { unsaved.push(second) }
+    }
+
+    has_just_sampled = action is :sample | :sample_and_save
+    if action is :sample_and_save {
+      history.add(Batch.from_line(Batch { boot: "b", records: tracker.take_records() }.line()))
+      saved.append(replace(edit unsaved, []))
+    }
+  }
+
+  groups = history.groups(Kills.of([]))
+  for age in 1..=17 {
+    watched = lives.filter(life => age <= life.length + 1 and saved.has(life.start + age))
+    expect groups.sum(group => group.evidence.watched_at(age * 1s)) == watched.size
+    expect groups.sum(group => group.evidence.completed_at(age * 1s))
+      == watched.count(life => age == life.length + 1)
+  }
+}
