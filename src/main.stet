@@ -9,12 +9,21 @@ import ./kills { Kills }
 import ./log_file { LogError }
 import ./report
 import ./timeouts { Policy }
+import ./watch
 
 // Watches document converters, and works out how long to wait before giving up on one.
 type Command =
+  | watch(log: cli.File, programs: Programs, WatchOptions)  // sample converters, and add to a log
   | report(log: cli.File, ReportOptions)  // print survival curves and recommend timeouts
 
 Command is cli.Cli
+
+data WatchOptions {
+  interval: Interval = 1s,  // the time between samples
+  length: Period?,          // stop after this long, and not just at a signal
+}
+
+WatchOptions is cli.Cli { interval as "--every DURATION", length as "--for DURATION" }
 
 data ReportOptions {
   killed: cli.File?,         // a CSV of killed converters, with the columns pid and time
@@ -29,6 +38,9 @@ ReportOptions is cli.Cli {
   max_stuck as "--max-stuck PERCENT"
 }
 
+type Program = Text where not it.is_empty() and not it.contains("/"), "has to be a name, not a path"
+type Programs = List<Program> where it.size > 0
+type Interval = Duration where it >= 10ms, "has to be 10ms or more, which is as fine as /proc gets"
 type Period = Duration where it > 0s, "has to be longer than 0s"
 type Percent = F64 where 0.0 <= it <= 100.0, "has to be from 0 to 100"
 
@@ -45,6 +57,7 @@ fn explain(log: cli.File, problem: LogError) -> Stop {
   Stop {
     message: match problem {
       :not_a_log => "{log.text()} isn't a log that too-long wrote"
+      :in_use => "another observer is writing to {log.text()}"
       :overlap(line_number, pid) =>
         "{log.text()}, line {line_number}: process {pid} is repeated or out of order"
     },
@@ -83,8 +96,17 @@ fn print_report(log: cli.File, options: ReportOptions) {
   io.write_stdout(groups.map(group => report.describe(group, policy, options.within)).join("\n\n"))
 }
 
+fn run_watch(log: cli.File, programs: Programs, options: WatchOptions) {
+  var writer = log_file.Writer.open(log.path()) catch LogError(problem) {
+    fail explain(log, problem)
+  }
+
+  watch.run(edit writer, programs, options.interval, options.length else forever)
+}
+
 fn run(command: Command) {
   match command {
+    :watch(log, programs, options) => run_watch(log, programs, options)
     :report(log, options) => print_report(log, options)
   }
 }
