@@ -2,9 +2,10 @@
 
 import cli
 import io
+import settings
 import system
 import ./curves { Chance, certain }
-import ./groups { Group }
+import ./groups { Group, size_class }
 import ./kills { Kills }
 import ./log_file { LogError }
 import ./report
@@ -15,6 +16,7 @@ import ./watch
 type Command =
   | watch(log: cli.File, programs: Programs, WatchOptions)  // sample converters, and add to a log
   | report(log: cli.File, ReportOptions)  // print survival curves and recommend timeouts
+  | chance(log: cli.File, program: Program, ChanceOptions)  // print the chance of completing soon
 
 Command is cli.Cli
 
@@ -23,7 +25,7 @@ data WatchOptions {
   length: Period?,          // stop after this long, and not just at a signal
 }
 
-WatchOptions is cli.Cli { interval as "--every DURATION", length as "--for DURATION" }
+WatchOptions is cli.Cli { interval as "--every TIME", length as "--for TIME" }
 
 data ReportOptions {
   killed: cli.File?,         // a CSV of killed converters, with the columns pid and time
@@ -36,6 +38,27 @@ ReportOptions is cli.Cli {
   killed as "--killed FILE"
   max_loss as "--max-loss PERCENT"
   max_stuck as "--max-stuck PERCENT"
+}
+
+data ChanceOptions {
+  age: Period,          // how long the converter has been running
+  size: InputSize?,     // the size of its input, such as 2.5MB (every size by default)
+  within: Period = 1m,  // what counts as completing soon
+  killed: cli.File?,    // a CSV of killed converters, with the columns pid and time
+}
+
+ChanceOptions is cli.Cli { size as "--size SIZE", killed as "--killed FILE" }
+
+data InputSize { bytes: Size }
+
+InputSize is Shown, FromText {
+  misfit = "must be a size, such as 2.5MB"
+
+  fn text(self) -> Text { "{@bytes}" }
+
+  fn read(text: Str) -> InputSize? {
+    InputSize { bytes: try Size.of(try settings.SizeBase.decimal.parse_size(text)) }
+  }
 }
 
 type Program = Text where not it.is_empty() and not it.contains("/"), "has to be a name, not a path"
@@ -96,6 +119,23 @@ fn print_report(log: cli.File, options: ReportOptions) {
   io.write_stdout(groups.map(group => report.describe(group, policy, options.within)).join("\n\n"))
 }
 
+fn print_chance(log: cli.File, program: Program, options: ChanceOptions) {
+  wanted = options.size.map(size => size_class(size.bytes))
+  var lines = ""
+  for group in load_groups(log, options.killed) {
+    if group.program == program and (wanted is none or wanted == group.size) {
+      lines.add(report.describe_chance(group, options.age, options.within))
+    }
+  }
+
+  if lines.is_empty() {
+    inputs = wanted.map(size => " with {size.label}") else ""
+    fail Stop { message: "{log.text()} has no runs of {program}{inputs}" }
+  }
+
+  io.write_stdout(lines)
+}
+
 fn run_watch(log: cli.File, programs: Programs, options: WatchOptions) {
   var writer = log_file.Writer.open(log.path()) catch LogError(problem) {
     fail explain(log, problem)
@@ -108,6 +148,7 @@ fn run(command: Command) {
   match command {
     :watch(log, programs, options) => run_watch(log, programs, options)
     :report(log, options) => print_report(log, options)
+    :chance(log, program, options) => print_chance(log, program, options)
   }
 }
 

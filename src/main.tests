@@ -97,3 +97,28 @@ test "a log with no converters says so" with scenarios {
     expect run_command("report log") == CommandResult { stdout: "No converters have been seen.\n" }
   })
 }
+
+fn chance(arguments: Str) -> Text {
+  run_command("chance log ocr {arguments}").stdout.replace("ocr, inputs of 1 MB to 10 MB: ", "")
+}
+
+test "gives the chance of completing soon, where there's evidence" with scenarios {
+  with_log(() => {
+    expect chance("--age 30s --size 3MB") == "95.0% within 1m (100 watched at this age)\n"
+    expect chance("--age 30s --within 9s") == "0% within 9s (100 watched at this age)\n"
+    expect chance("--age 40s") == "0% within 1m (5 watched at this age)\n"
+    expect chance("--age 59m30s") == "100% within 1m (5 watched at this age)\n"
+    expect chance("--age 59m30s --killed killed")
+      == "unknown, since the evidence doesn't cover ages 59m30s to 1h30s\n"
+    expect chance("--age 500ms") == "unknown, since the evidence doesn't cover ages 500ms to 1m\n"
+  })
+}
+
+test "there's no chance to give for a group that was never seen" with scenarios {
+  with_log(() => {
+    expect run_command("chance log pdf --age 1m") == refusal("log has no runs of pdf")
+    expect run_command("chance log ocr --age 1m --size 5kB")
+      == refusal("log has no runs of ocr with inputs under 100 kB")
+    expect run_command("chance log ocr --age 1m --size big").exit_code == 2
+  })
+}

@@ -10,7 +10,7 @@ import ./wording { chance, duration, percent }
 
 const bar_width = 20
 
-pub fn title(group: Group) -> Text {
+fn title(group: Group) -> Text {
   "{printf.replace_control_chars(group.program)}, {group.size.label}"
 }
 
@@ -97,4 +97,14 @@ fn describe_choice(chosen: Comparison, curve: Curve) -> Text {
   }
 
   text
+}
+
+pub fn describe_chance(group: Group, age: Duration, soon: Duration) -> Text {
+  estimate = chance_of_completing(group.evidence, age, soon) else {
+    ages = "{duration(age)} to {duration(age + soon)}"
+    return "{title(group)}: unknown, since the evidence doesn't cover ages {ages}\n"
+  }
+
+  watched = group.evidence.watched_at(age + 1us).with_commas()
+  "{title(group)}: {chance(estimate)} within {duration(soon)} ({watched} watched at this age)\n"
 }
