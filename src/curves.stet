@@ -41,7 +41,8 @@ spec fn falls_by_shares(steps: [Step]) -> Bool {
   }
 }
 
-pub fn Curve.from_age(evidence: Evidence, start: Duration) -> Curve {
+// To save time, the curve stops early at the first step that reaches `until`.
+pub fn Curve.from_age(evidence: Evidence, start: Duration, until: Duration = forever) -> Curve {
   claim result.start == start
   claim has_no_gap(evidence.stretches, result)
 
@@ -61,7 +62,7 @@ pub fn Curve.from_age(evidence: Evidence, start: Duration) -> Curve {
   claim falls_by_shares(result.steps)
 
   var steps = List<Step>(), reached = start, running: Chance = certain
-  while evidence.next_change(reached) is some(age) {
+  while reached < until and evidence.next_change(reached) is some(age) {
     invariant reached == (steps.last()?.age else start) and start <= reached
     invariant running == (steps.last()?.running else certain)
     invariant every step in steps { start < step.age <= reached and step.running >= running }
@@ -139,5 +140,5 @@ pub proof fn never_rises(curve: Curve, younger: Duration, older: Duration) {
 // Returns the chance that a converter of this age completes within `soon`, or none if the evidence
 // doesn't cover that time. Younger ages play no part, so gaps among them don't matter.
 pub fn chance_of_completing(evidence: Evidence, age: Duration, soon: Duration) -> Chance? {
-  certain - try Curve.from_age(evidence, age).running_at(age + soon)
+  certain - try Curve.from_age(evidence, age, until: age + soon).running_at(age + soon)
 }

@@ -62,3 +62,16 @@ test "the best curve starts where watching does, and no other has more completio
     expect Curve.from_age(evidence, start * 1s).completions() <= best.completions()
   }
 }
+
+test "the chance of completing matches a slow model" (
+  samples: List<Sample>,
+  age: Seconds,
+  soon: Seconds,
+) {
+  actual = chance_of_completing(evidence_of(samples), age * 1s, soon * 1s)
+  if model_running(samples, age, age + soon) is some(running) {
+    expect actual is some(chance) and (F64(chance) / F64(certain) + running - 1.0).abs() < 1e-9
+  } else {
+    expect actual is none
+  }
+}
