@@ -64,7 +64,9 @@ fn curve_table(evidence: Evidence, analysis: Analysis, soon: Duration) -> Text {
     rows.push(row)
   }
 
-  rows.push(curve_cells(evidence, analysis.curve.end(), analysis.curve.unfinished()))
+  var last_row = curve_cells(evidence, analysis.curve.end(), analysis.curve.unfinished())
+  last_row.append(["", "", "", "<- evidence ends"])
+  rows.push(last_row)
   unicode.format_table(rows, [:right, :right, :right, :left, :right, :right, :right])
 }
 

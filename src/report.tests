@@ -28,7 +28,7 @@ test "shows the curve, the timeouts and the recommendation" {
      2m        7     3.5%  #                            0%         0.5%       36.2%  <- give up
      5m        7     3.5%  #                            0%         0.5%       27.1%
     10m        6     3.0%  #                            0%           0%       12.9%
-    15m        6     3.0%  #
+    15m        6     3.0%  #                                                         <- evidence ends
 
     Give up after 2m. That loses the completions of 0.5% of documents.
     It saves 36.2% of the processor time up to age 15m, or 25.2s a document.
