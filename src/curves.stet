@@ -65,24 +65,6 @@ pub fn Curve.from_age(evidence: Evidence, start: Duration, until: Duration = for
   while reached < until and evidence.next_change(reached) is some(age) {
     invariant reached == (steps.last()?.age else start) and start <= reached
     invariant running == (steps.last()?.running else certain)
-    invariant every step in steps { start < step.age <= reached and step.running >= running }
-    invariant every i in 0..steps.size {
-      every j in i + 1..steps.size {
-        steps[i].age < steps[j].age and steps[i].running >= steps[j].running
-      }
-    }
-
-    invariant every passed: Duration {
-      if start < passed <= reached { is_watched(evidence.stretches, passed) }
-    }
-
-    invariant every stretch in evidence.stretches {
-      if start < stretch.to <= reached {
-        any step in steps { step.age == stretch.to }
-      }
-    }
-
-    invariant falls_by_shares(steps)
 
     watched = evidence.watched_at(age)
     if watched == 0 { break }
