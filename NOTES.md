@@ -14,3 +14,20 @@
 5. No timeout is recommended beyond the ages that the evidence covers.
 6. A recommended timeout never loses more completions than I allowed.
 7. Stopping the observer, even by a crash, doesn't make converters look quicker than they are.
+
+## Other rules
+- A program is named by its file name. A process matches if it runs that file, directly or as the script of an interpreter.
+- A converter's descendants are its workers. Their processor time is added to its own, and they're never converters themselves. But a worker that was orphaned before the observer saw it looks like one.
+- A converter keeps the program and the input size that it had when it was first seen.
+- Its input is the largest regular file among its arguments that hasn't been written since it started, or else a file on its standard input. With neither, its size is unknown. An old output that it hasn't yet overwritten can be mistaken for its input.
+- Sizes are grouped at 100 kB, 1 MB, 10 MB and 100 MB.
+- A converter that starts and ends between two samples is never seen, so shares are of those that lived long enough to be. Processor time before its first sample, or after its last, may be missed.
+- A completion is dated to the sample that found the converter gone, so it's up to one interval late.
+- A converter that's caught as a zombie after dying of a signal counts as killed, even if it isn't listed.
+- A killed converter counts as watched up to the last sample that found it alive. The estimate assumes that it would have gone on like the others of its age.
+- A listed kill applies to any converter that had its process id within five minutes of that time. Kills that fit no converter get a warning. A list that can't be read, or has no header, is refused.
+- If two samples are more than two intervals and two seconds apart, the time between them wasn't watched, and a converter that vanished in it counts as left running.
+- If gaps split a group's evidence, the report shows the curve with the most completions. `chance` can use any of them.
+- A crash loses what was seen since the last save. A damaged line of the log is skipped with a warning, and a log that covers the same ages of a converter twice is refused.
+- One observer writes to a log at a time. It stops with an error if the log is moved or can't be written.
+- The exit code is 2 for a wrong command line, 1 for any other failure, and otherwise 0, even if there's no timeout to recommend.
