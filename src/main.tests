@@ -122,3 +122,87 @@ test "there's no chance to give for a group that was never seen" with scenarios 
     expect run_command("chance log ocr --age 1m --size big").exit_code == 2
   })
 }
+
+// Returns the JSON of a record, for a converter that kept one core busy between these ages.
+fn busy(pid: Int, alive: [F64], ending: Str) -> Text {
+  readings = alive.map(age => "\{\"age\":{age},\"processor\":{age}}").join(",")
+  `{"process":{"pid":`
+    + "{pid}"
+    + `,"start_ticks":1000},"started":"2027-01-08T09:00:00Z",`
+    + `"program":"ocr","input_bytes":2000000,"readings":[`
+    + readings
+    + `],"ending":`
+    + ending
+    + "}"
+}
+
+// The next sample, a second later, found it gone.
+fn vanished(pid: Int, first: F64, last: F64) -> Text {
+  busy(pid, [first, last], "\{\"exited\":\{\"age\":{last + 1.0},\"processor\":{last}}}")
+}
+
+fn with_records(records: [Text], killed: [Int], scene: fn()) {
+  log = "too-long log 1\n\{\"boot\":\"b\",\"records\":[{records.join(",")}]}\n"
+  list = "pid,time\n" + killed.map(pid => "{pid},2027-01-08T09:01:00Z\n").join("")
+  scenarios.run(main, autostart: false, files: [("log", log), ("killed", list)], scene)
+}
+
+test "a completion among kills isn't taken for the fate of them all" with scenarios {
+  pids = List.filled_by(10, index => 100 + index)
+  with_records(pids.map(pid => vanished(pid, 0.5, 59.5)), pids[1..], () => {
+    expect chance("--age 50s --killed killed")
+      == "unknown, since the evidence doesn't cover ages 50s to 1m50s\n"
+    expect chance("--age 50500ms --within 10s --killed killed")
+      == "10.0% within 10s (10 watched at this age)\n"
+  })
+}
+
+test "the curve doesn't plunge where converters are killed" with scenarios {
+  records = [
+    vanished(1, 0.5, 14.5),
+    vanished(2, 0.7, 44.7),
+    vanished(3, 0.8, 44.8),
+    vanished(4, 0.9, 44.9),
+    vanished(5, 0.6, 44.6),
+  ]
+
+  with_records(records, [2, 3, 4], () => {
+    expect run_command("report log --within 10s --killed killed").stdout == """
+      ocr, inputs of 1 MB to 10 MB
+      5 converters: 2 completed, 3 killed, 0 left running.
+      The evidence covers ages 500ms to 45.9s. Shares are of the converters that reach 500ms.
+
+                        Still                         Completes  Completions   Processor
+        Age  Watched  running                        within 10s         lost  time saved
+        10s        5     100%  ####################       20.0%        40.0%       75.1%
+        20s        4    80.0%  ################              0%        20.0%       51.8%
+        30s        4    80.0%  ################              0%        20.0%       30.9%
+      45.9s        1    60.0%  ############                                               <- evidence ends
+
+      No timeout is recommended: it takes 20 completions, and the curve has 2.
+
+      """
+  })
+}
+
+// One of these completes at 10.2s, and two run on.
+fn three_others() -> List<Text> {
+  [vanished(2, 0.2, 9.2), busy(3, [0.5, 30.5], `"running"`), busy(4, [0.5, 30.5], `"running"`)]
+}
+
+test "a listed converter that was seen alive just once is watched until it's found gone"
+    with scenarios {
+  once = busy(1, [9.5], `{"exited":{"age":10.5,"processor":9.5}}`)
+  with_records([once] + three_others(), [1], () => {
+    expect chance("--age 5s --within 10s --killed killed")
+      == "25.0% within 10s (3 watched at this age)\n"
+  })
+}
+
+test "a kill with no sample to date it counts only while the converter was seen alive"
+    with scenarios {
+  with_records([busy(1, [0.5, 9.5], each(`"running"`, `"signaled"`))] + three_others(), [1], () => {
+    expect chance("--age 5s --within 10s {each("", "--killed killed")}")
+      == "33.3% within 10s (4 watched at this age)\n"
+  })
+}
