@@ -111,3 +111,15 @@ pub fn Converter.stretches(self, kills: Kills) -> List<Stretch> {
 
   @survived
 }
+
+// Listing a converter changes neither the ages at which it counts nor the processor time it used.
+// If the killed ones stopped counting sooner, the completions beside them would look like the rule.
+pub proof fn listing_keeps_the_watch(converter: Converter, kills: Kills, other_kills: Kills) {
+  spec one = converter.stretches(kills)
+  spec other = converter.stretches(other_kills)
+  claim one.size == other.size
+  claim every i in 0..one.size {
+    one[i].from == other[i].from and one[i].to == other[i].to
+      and one[i].processor == other[i].processor
+  }
+}
