@@ -14,6 +14,8 @@
 5. No timeout is recommended beyond the ages that the evidence covers.
 6. A recommended timeout never loses more completions than I allowed.
 7. Stopping the observer, even by a crash, doesn't make converters look quicker than they are.
+8. Listing a converter as killed takes away its completion, and never changes how many were watched at any age.
+9. Listing a converter as killed never raises a chance of completing.
 
 ## Other rules
 - A program is named by its file name. A process matches if it runs that file, directly or as the script of an interpreter.
@@ -24,7 +26,8 @@
 - A converter that starts and ends between two samples is never seen, so shares are of those that lived long enough to be. Processor time before its first sample, or after its last, may be missed.
 - A completion is dated to the sample that found the converter gone, so it's up to one interval late.
 - A converter that's caught as a zombie after dying of a signal counts as killed, even if it isn't listed.
-- A killed converter counts as watched up to the last sample that found it alive. The estimate assumes that it would have gone on like the others of its age.
+- A listed converter counts as watched, and its processor time counts, up to the sample that found it gone. It doesn't complete there. The estimate assumes that it would have gone on like the others of its age.
+- A converter that no sample found gone counts only up to the last sample that found it alive, even if it's listed.
 - A listed kill applies to any converter that had its process id within five minutes of that time. Kills that fit no converter get a warning. A list that can't be read, or has no header, is refused.
 - If two samples are more than two intervals and two seconds apart, the time between them wasn't watched, and a converter that vanished in it counts as left running.
 - If gaps split a group's evidence, the report shows the curve with the most completions. `chance` can use any of them.

@@ -86,8 +86,8 @@ pub fn Converter.fate(self, kills: Kills) -> Fate {
   }
 }
 
-// A completion is dated to the sample that found the converter gone, so it's never too early. Any
-// other converter counts only up to the last sample that found it alive.
+// A converter counts up to the sample that found it gone, whether it completed or was killed. Any
+// other counts only up to the last sample that found it alive.
 pub fn Converter.stretches(self, kills: Kills) -> List<Stretch> {
   // It completes once if it was found to have gone and isn't listed, and otherwise never.
   claim result.count(stretch => stretch.completes)
@@ -101,15 +101,21 @@ pub fn Converter.stretches(self, kills: Kills) -> List<Stretch> {
     }
   }
 
+  // Only the stretch that ends where it was found gone goes past its last sample alive.
   claim every stretch in result {
-    @first_seen <= stretch.from and (stretch.completes or stretch.to <= @last_alive.age)
+    @first_seen <= stretch.from
+      and (stretch.to <= @last_alive.age or (@ending is :exited(gone) and stretch.to == gone.age))
   }
 
-  if @fate(kills) is :completed and @ending is :exited(gone) {
-    return @survived + [between(@last_alive, gone, completes: true)]
+  claim if @ending is :exited(gone) {
+    result.last() is some(last)
+      and last.from == @last_alive.age
+      and last.to == gone.age
+      and last.processor == gone.processor - @last_alive.processor
   }
 
-  @survived
+  :exited(gone) = @ending else return @survived
+  @survived + [between(@last_alive, gone, completes: @fate(kills) is :completed)]
 }
 
 // Listing a converter changes neither the ages at which it counts nor the processor time it used.
@@ -119,7 +125,8 @@ pub proof fn listing_keeps_the_watch(converter: Converter, kills: Kills, other_k
   spec other = converter.stretches(other_kills)
   claim one.size == other.size
   claim every i in 0..one.size {
-    one[i].from == other[i].from and one[i].to == other[i].to
+    one[i].from == other[i].from
+      and one[i].to == other[i].to
       and one[i].processor == other[i].processor
   }
 }

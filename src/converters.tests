@@ -31,9 +31,9 @@ test "only a converter that exited completes" {
   expect describe(Converter.new(record([5, 9], :signaled))) == "killed 5-9"
 }
 
-test "a listed converter counts only while it was seen alive" {
+test "a listed converter counts until it was found gone, and doesn't complete there" {
   converter = Converter.new(record([5, 3599], :exited(reading(3600))))
-  expect describe(converter, [Kill { pid: 7, time: noon + 1h }]) == "killed 5-3599"
+  expect describe(converter, [Kill { pid: 7, time: noon + 1h }]) == "killed 5-3599 3599-3600"
   expect describe(converter, [Kill { pid: 7, time: noon + 2h }]) == "completed 5-3599 3599-3600!"
 }
 
