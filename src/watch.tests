@@ -23,6 +23,11 @@ fn add_converter(pid: Int) {
 
 fn end_converter(pid: Int) { remove_file("/proc/{pid}/stat") }
 
+// It stays as a zombie that died of SIGKILL.
+fn kill_converter(pid: Int) {
+  write_file("/proc/{pid}/stat", "{pid} (ocr) Z 1{" 0".repeat(47)} 9\n")
+}
+
 fn counts() -> Text {
   copy (run_command("report log").stdout.lines().get(1) else "none")
 }
@@ -38,6 +43,21 @@ test "records what ends and what's left running, whichever signal stops it" with
     end_converter(8)
     expect observer.wait_for_exit(5s) == 0
     expect counts() == "2 converters: 1 completed, 0 killed, 1 left running."
+  })
+}
+
+test "a converter that's found dead of a signal is watched as long as one that completes"
+    with scenarios {
+  with_machine(() => {
+    for pid in [6, 7, 8, 9, 10] { add_converter(pid) }
+    observer = start_command("watch log ocr --every 10s --for 70s")
+    wait(55s)
+    end_converter(7)
+    for pid in [8, 9, 10] { kill_converter(pid) }
+    expect observer.wait_for_exit(1m) == 0
+    expect counts() == "5 converters: 1 completed, 3 killed, 1 left running."
+    expect run_command("chance log ocr --age 45s --within 20s").stdout
+      == "ocr, inputs of unknown size: 20.0% within 20s (5 watched at this age)\n"
   })
 }
 
