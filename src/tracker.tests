@@ -100,11 +100,14 @@ test "a long life keeps few readings" {
 }
 
 type Second = Int where 0 <= it <= 15
-data Life { start: Second, length: Second }
+
+// If it has `remains`, it stays as a zombie after its end, and otherwise it vanishes.
+data Life { start: Second, length: Second, remains: Remains? }
+type Remains = exited | signaled
 type Action = sample | sample_and_save | miss | crash
 
 // The model says that a converter counts in a second only if one observer sampled at both of its
-// ends and saved the result.
+// ends and saved the result. How it ends decides only whether it completes.
 test "whenever the observer stops, the evidence is just what it saw" (
   lives: List<Life>,
   actions: List<Action>,
@@ -114,14 +117,22 @@ test "whenever the observer stops, the evidence is just what it saw" (
   for second, action in actions {
     if action is :crash { (tracker, unsaved) = (Tracker.new(1s), []) }
     if action is :sample | :sample_and_save {
-      var alive = List<Status>()
+      var statuses = List<Status>()
       for index, life in lives {
-        if life.start <= second <= life.start + life.length {
-          alive.push(process(index + 2, start: life.start))
+        if second < life.start { continue }
+        state: State = if second <= life.start + life.length {
+          :alive
+        } else {
+          match life.remains else continue {
+            :exited => :exited
+            :signaled => :signaled
+          }
         }
+
+        statuses.push(process(index + 2, start: life.start, state: state))
       }
 
-      tracker.see(second, alive)
+      tracker.see(second, statuses)
       if has_just_sampled { unsaved.push(second) }
     }
 
@@ -137,6 +148,6 @@ test "whenever the observer stops, the evidence is just what it saw" (
     watched = lives.filter(life => age <= life.length + 1 and saved.has(life.start + age))
     expect groups.sum(group => group.evidence.watched_at(age * 1s)) == watched.size
     expect groups.sum(group => group.evidence.completed_at(age * 1s))
-      == watched.count(life => age == life.length + 1)
+      == watched.count(life => age == life.length + 1 and life.remains != :signaled)
   }
 }
