@@ -26,8 +26,8 @@
 - A converter that starts and ends between two samples is never seen, so shares are of those that lived long enough to be. Processor time before its first sample, or after its last, may be missed.
 - A completion is dated to the sample that found the converter gone, so it's up to one interval late.
 - A converter that's caught as a zombie after dying of a signal counts as killed, even if it isn't listed.
-- A listed converter counts as watched, and its processor time counts, up to the sample that found it gone. It doesn't complete there. The estimate assumes that it would have gone on like the others of its age.
-- A converter that no sample found gone counts only up to the last sample that found it alive, even if it's listed.
+- A killed converter counts as watched, and its processor time counts, up to the sample that found it gone or dead, just as if it had completed. It doesn't complete there. The estimate assumes that it would have gone on like the others of its age.
+- A converter that no sample found gone or dead counts only up to the last sample that found it alive, even if it's listed. So does one that died of a signal, if an older log doesn't say when it was found.
 - A listed kill applies to any converter that had its process id within five minutes of that time. Kills that fit no converter get a warning. A list that can't be read, or has no header, is refused.
 - If two samples are more than two intervals and two seconds apart, the time between them wasn't watched, and a converter that vanished in it counts as left running.
 - If gaps split a group's evidence, the report shows the curve with the most completions. `chance` can use any of them.

@@ -63,7 +63,7 @@ pub fn Converter.add(edit self, record: Record) {
   }
 
   @ending = record.ending
-  last_age = if record.ending is :exited(gone) { gone.age } else { @last_alive.age }
+  last_age = record.ending.reading()?.age else @last_alive.age
   @earliest = min(@earliest, record.started)
   @latest = max(@latest, record.started + last_age)
 }
@@ -81,13 +81,13 @@ pub fn Converter.fate(self, kills: Kills) -> Fate {
   if kills.includes(@pid, @earliest, @latest) { return :killed }
   match @ending {
     :running => :left_running
-    :signaled => :killed
+    :signaled_at(_) | :signaled => :killed
     :exited(_) => :completed
   }
 }
 
-// A converter counts up to the sample that found it gone, whether it completed or was killed. Any
-// other counts only up to the last sample that found it alive.
+// A converter counts up to the sample that found it gone or dead, whether it completed or was
+// killed. Any other counts only up to the last sample that found it alive.
 pub fn Converter.stretches(self, kills: Kills) -> List<Stretch> {
   // It completes once if it was found to have gone and isn't listed, and otherwise never.
   claim result.count(stretch => stretch.completes)
@@ -101,21 +101,22 @@ pub fn Converter.stretches(self, kills: Kills) -> List<Stretch> {
     }
   }
 
-  // Only the stretch that ends where it was found gone goes past its last sample alive.
+  // Only the stretch that ends where it was found gone or dead goes past its last sample alive.
   claim every stretch in result {
     @first_seen <= stretch.from
-      and (stretch.to <= @last_alive.age or (@ending is :exited(gone) and stretch.to == gone.age))
+      and (stretch.to <= @last_alive.age
+        or (@ending is :exited(ended) | :signaled_at(ended) and stretch.to == ended.age))
   }
 
-  claim if @ending is :exited(gone) {
+  claim if @ending is :exited(ended) | :signaled_at(ended) {
     result.last() is some(last)
       and last.from == @last_alive.age
-      and last.to == gone.age
-      and last.processor == gone.processor - @last_alive.processor
+      and last.to == ended.age
+      and last.processor == ended.processor - @last_alive.processor
   }
 
-  :exited(gone) = @ending else return @survived
-  @survived + [between(@last_alive, gone, completes: @fate(kills) is :completed)]
+  ended = @ending.reading() else return @survived
+  @survived + [between(@last_alive, ended, completes: @fate(kills) is :completed)]
 }
 
 // Listing a converter changes neither the ages at which it counts nor the processor time it used.

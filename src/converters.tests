@@ -28,6 +28,7 @@ fn describe(converter: Converter, listed: [Kill] = []) -> Text {
 test "only a converter that exited completes" {
   expect describe(Converter.new(record([5, 9], :exited(reading(10))))) == "completed 5-9 9-10!"
   expect describe(Converter.new(record([5, 9], :running))) == "left_running 5-9"
+  expect describe(Converter.new(record([5, 9], :signaled_at(reading(10))))) == "killed 5-9 9-10"
   expect describe(Converter.new(record([5, 9], :signaled))) == "killed 5-9"
 }
 
@@ -35,6 +36,11 @@ test "a listed converter counts until it was found gone, and doesn't complete th
   converter = Converter.new(record([5, 3599], :exited(reading(3600))))
   expect describe(converter, [Kill { pid: 7, time: noon + 1h }]) == "killed 5-3599 3599-3600"
   expect describe(converter, [Kill { pid: 7, time: noon + 2h }]) == "completed 5-3599 3599-3600!"
+}
+
+test "a kill's time can be as late as the sample that found the converter dead" {
+  converter = Converter.new(record([5], :signaled_at(reading(3600))))
+  expect converter.latest == noon + 1h
 }
 
 test "a kill is matched even if the clock was set while the converter ran" {

@@ -7,7 +7,7 @@ import ./records { Batch, Ending, ProcessKey, Reading, Record }
 
 // With so few ages, kills and completions often share an interval.
 type Seconds = Int where 0 <= it <= 4
-type End = left_running | exited | undated_signal
+type End = left_running | exited | signaled | undated_signal
 
 // It keeps one core busy. If a sample finds it ended, that's `delay` + 1 after the last one before.
 data Life { first_seen: Seconds, seen_for: Seconds, delay: Seconds, end: End, is_listed: Bool }
@@ -21,6 +21,7 @@ fn Life.record(self, pid: Int) -> Record {
   ending: Ending = match @end {
     :left_running => :running
     :exited => :exited(reading(@found_ended()))
+    :signaled => :signaled_at(reading(@found_ended()))
     :undated_signal => :signaled
   }
 
@@ -56,7 +57,7 @@ test "a converter counts until it's found ended, and completes there unless it w
   for age in 0..=14 {
     watched = lives.filter(life => {
       life.first_seen < age <= match life.end {
-        :exited => life.found_ended()
+        :exited | :signaled => life.found_ended()
         :left_running | :undated_signal => life.last_alive()
       }
     })

@@ -16,9 +16,18 @@ pub fn Reading.precedes(self, later: Reading) -> Bool {
 }
 
 pub type Ending =
-  | running          // It was alive at its last reading, and nothing more is known.
-  | exited(Reading)  // It was found to have gone at this reading.
-  | signaled         // It was seen to have died of a signal.
+  | running               // It was alive at its last reading, and nothing more is known.
+  | exited(Reading)       // It was found to have gone at this reading.
+  | signaled_at(Reading)  // It was found dead of a signal at this reading.
+  | signaled              // The same, in an older log that doesn't say when.
+
+// Returns the reading that found the converter gone or dead, if the log has one.
+pub fn Ending.reading(self) -> Reading? {
+  match self {
+    :exited(ended) | :signaled_at(ended) => ended
+    :running | :signaled => none
+  }
+}
 
 // Process ids are reused, but within one boot an id and a start time name just one process.
 pub data ProcessKey { pid: Pid, start_ticks: Size }
@@ -35,7 +44,7 @@ pub data Record {
 
 fn is_in_order(readings: [Reading], ending: Ending) -> Bool {
   last = readings.last() else return false
-  if ending is :exited(gone) and not last.precedes(gone) { return false }
+  if ending.reading() is some(ended) and not last.precedes(ended) { return false }
   every i in 1..readings.size { readings[i - 1].precedes(readings[i]) }
 }
 

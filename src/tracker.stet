@@ -109,8 +109,8 @@ fn sighting(snapshot: Snapshot, key: ProcessKey) -> Sighting {
 
 // Returns the record that this snapshot closes, if any.
 fn Followed.follow(edit self, snapshot: Snapshot, by_workers: Duration) -> Record? {
-  // A process that's alive, or that couldn't be looked at, is never recorded as having exited.
-  claim if result is some(record) and record.ending is :exited(_) {
+  // A process that's alive, or that couldn't be looked at, is never recorded as having ended.
+  claim if result is some(record) and record.ending is not :running {
     not snapshot.unreadable.has(@key.pid) and every pid, status in snapshot.statuses {
       not (pid == @key.pid and status.key == @key and status.state is :alive)
     }
@@ -123,14 +123,15 @@ fn Followed.follow(edit self, snapshot: Snapshot, by_workers: Duration) -> Recor
   )
 
   @started = snapshot.boot_time + start_of(@key)
+  ended = Reading { age: snapshot.finished - start_of(@key), processor }
   match sighting(snapshot, @key) {
     :alive => {
       @add(Reading { age: snapshot.began - start_of(@key), processor })
       none
     }
     :unreadable => @close(:running)
-    :signaled => @close(:signaled)
-    :gone => @close(:exited(Reading { age: snapshot.finished - start_of(@key), processor }))
+    :signaled => @close(:signaled_at(ended))
+    :gone => @close(:exited(ended))
   }
 }
 

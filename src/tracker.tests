@@ -33,6 +33,7 @@ fn Tracker.summary(edit self) -> List<Text> {
     ages = record.readings.map(reading => "{reading.age.seconds()}").join(" ")
     ending = match record.ending {
       :running => "running"
+      :signaled_at(dead) => "dead by {dead.age.seconds()}"
       :signaled => "signaled"
       :exited(gone) => "gone by {gone.age.seconds()}"
     }
@@ -66,7 +67,14 @@ test "a zombie has ended, once" {
     tracker.see(second, [process(7, state: :exited), process(8, state: :signaled)])
   }
 
-  expect tracker.summary() == ["7: 1 gone by 2", "8: 1 signaled"]
+  expect tracker.summary() == ["7: 1 gone by 2", "8: 1 dead by 2"]
+}
+
+test "a zombie's processor time is recorded, even if it died of a signal" {
+  var tracker = Tracker.new(3s)
+  tracker.see(1, [process(7, processor: 1s)])
+  tracker.see(2, [process(7, state: each(State.exited, :signaled), processor: 1.5s)])
+  expect tracker.take_records()[0].ending.reading() == Reading { age: 2s, processor: 1.5s }
 }
 
 test "nothing is concluded from a stall, or from a process that can't be read" {

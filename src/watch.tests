@@ -124,6 +124,21 @@ test "an empty or torn log is added to, and any other file is left alone" with s
   })
 }
 
+test "a log whose deaths by a signal are undated is added to" with scenarios {
+  with_machine(() => {
+    older = `{"boot":"a","records":[{"process":{"pid":7,"start_ticks":0},`
+      + `"started":"2027-01-08T09:00:00Z","program":"ocr",`
+      + `"readings":[{"age":0.5,"processor":0}],"ending":"signaled"}]}`
+    write_file("log", "too-long log 1\n{older}\n")
+    add_converter(7)
+    observer = start_command("watch log ocr --for 10s")
+    wait(5s)
+    kill_converter(7)
+    expect observer.wait_for_exit(10s) == 0
+    expect counts() == "2 converters: 0 completed, 2 killed, 0 left running."
+  })
+}
+
 test "a command line that could never work is refused" with scenarios {
   with_machine(() => {
     expect run_command("watch log {each("", "/bin/ocr", "ocr --every 1ms")}").exit_code == 2

@@ -116,7 +116,8 @@ def check():
     assert first[early.pid]["readings"][0]["age"] >= 1, first[early.pid]
     assert first[early.pid]["input_bytes"] == 150_000, first[early.pid]
     assert 0.5 <= last[parent.pid]["ending"]["exited"]["processor"] < 1.1, last[parent.pid]
-    assert last[zombie.pid]["ending"] == "signaled", last[zombie.pid]
+    dead = last[zombie.pid]["ending"]["signaled_at"]
+    assert dead["age"] > last[zombie.pid]["readings"][-1]["age"], last[zombie.pid]
     for converter in [stalled, lingering, threaded]:
         assert last[converter.pid]["ending"] == "running", last[converter.pid]
 
