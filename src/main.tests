@@ -206,3 +206,44 @@ test "a kill with no sample to date it counts only while the converter was seen 
       == "33.3% within 10s (4 watched at this age)\n"
   })
 }
+
+// Twenty complete at 40.5s, and process 7 is last seen alive at this age.
+fn twenty_and_one(last_alive: F64) -> List<Text> {
+  List.filled_by(20, index => vanished(100 + index, 0.5, 39.5)) + [vanished(7, 0.5, last_alive)]
+}
+
+test "a timeout that nothing was seen to outlive keeps its row, and isn't recommended"
+    with scenarios {
+  with_records(twenty_and_one(59.5), [7], () => {
+    expect run_command("report log --max-loss 5 --killed killed").stdout == """
+      ocr, inputs of 1 MB to 10 MB
+      21 converters: 20 completed, 1 killed, 0 left running.
+      The evidence covers ages 500ms to 1m. Shares are of the converters that reach 500ms.
+
+                      Still                        Completes  Completions   Processor
+      Age  Watched  running                        within 1m         lost  time saved
+      30s       21     100%  ####################          ?        95.2%       26.2%
+       1m        1     4.8%  #                             ?           0%          0%
+       1m        1     4.8%  #                                                         <- evidence ends
+
+      No timeout is recommended: none within the evidence is known to lose 5.0% or less.
+
+      """
+  })
+}
+
+test "being seen alive at just the timeout's age isn't outliving it" with scenarios {
+  (last_alive, advice) = each((60.0, "No timeout is recommended"), (60.001, "Give up after 1m."))
+  with_records(twenty_and_one(last_alive), [7], () => {
+    expect run_command("report log --max-loss 5 --killed killed").stdout.contains(advice)
+  })
+}
+
+test "one sighting is enough to outlive a timeout, if it's in the same group" with scenarios {
+  (program, advice) = each(("pdf", "No timeout is recommended"), ("ocr", "Give up after 1m."))
+  once = busy(8, [90.0], `"running"`).replace("ocr", program)
+  with_records([once] + twenty_and_one(59.5), [7], () => {
+    ocr = copy run_command("report log --max-loss 5 --killed killed").stdout.cut_text("pdf").0
+    expect ocr.contains(advice)
+  })
+}
