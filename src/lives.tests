@@ -1,9 +1,11 @@
 // These tests draw converters' lives, and follow them from the log's records to the estimates.
 
-import ./curves { chance_of_completing }
+import ./curves { certain, chance_of_completing }
 import ./groups { Group, History }
 import ./kills { Kill, Kills }
 import ./records { Batch, Ending, ProcessKey, Reading, Record }
+import ./report
+import ./timeouts { Policy }
 
 // With so few ages, kills and completions often share an interval.
 type Seconds = Int where 0 <= it <= 4
@@ -14,6 +16,13 @@ data Life { first_seen: Seconds, seen_for: Seconds, delay: Seconds, end: End, is
 
 fn Life.last_alive(self) -> Int { @first_seen + @seen_for }
 fn Life.found_ended(self) -> Int { @last_alive() + @delay + 1 }
+
+fn Life.is_watched_at(self, age: Int) -> Bool {
+  @first_seen < age <= match @end {
+    :exited | :signaled => @found_ended()
+    :left_running | :undated_signal => @last_alive()
+  }
+}
 
 fn reading(seconds: Int) -> Reading { Reading { age: seconds * 1s, processor: seconds * 1s } }
 
@@ -55,13 +64,7 @@ test "a converter counts until it's found ended, and completes there unless it w
   evidence = (group_of(lives) else return).evidence
   var processor = 0s
   for age in 0..=14 {
-    watched = lives.filter(life => {
-      life.first_seen < age <= match life.end {
-        :exited | :signaled => life.found_ended()
-        :left_running | :undated_signal => life.last_alive()
-      }
-    })
-
+    watched = lives.filter(life => life.is_watched_at(age))
     expect evidence.watched_at(age * 1s) == watched.size
     expect evidence.completed_at(age * 1s) == lives.count(
       life => life.end is :exited and not life.is_listed and life.found_ended() == age
@@ -85,5 +88,26 @@ test "listing a converter changes no count of the watched, and raises no chance 
       expect chance_of_completing(before, age * 1s, soon * 1s) is some(unlisted)
         and listed <= unlisted
     }
+  }
+}
+
+type FewLives = List<Life> where it.size <= 8
+
+// Twenty more complete at 3s, so 5s and 10s keep within the allowed loss, and nothing shorter does.
+test "a timeout is safe just when the curve covers it and some converter was seen to outlive it" (
+  lives: FewLives,
+) {
+  quick = Life { first_seen: 0, seen_for: 2, delay: 0, end: :exited, is_listed: false }
+  group = group_of(List.filled(20, quick) + lives) else panic("no group")
+  text = report.describe(group, Policy { max_loss: certain / 2, max_stuck: 0 }, 1m)
+
+  safe = [5, 10].filter(timeout => {
+    lives.any(life => life.last_alive() > timeout)
+      and every age in 4..=timeout + 1 { lives.any(life => life.is_watched_at(age)) }
+  })
+
+  expect text.contains("none within the evidence is known to lose") == safe.is_empty()
+  if text.contains("Give up") {
+    expect safe.any(timeout => text.contains("Give up after {timeout}s."))
   }
 }
