@@ -16,6 +16,7 @@
 7. Stopping the observer, even by a crash, doesn't make converters look quicker than they are.
 8. Listing a converter as killed takes away its completion, and never changes how many were watched at any age.
 9. Listing a converter as killed never raises a chance of completing.
+10. No timeout is recommended at an age that no converter was seen to outlive.
 
 ## Other rules
 - A program is named by its file name. A process matches if it runs that file, directly or as the script of an interpreter.
@@ -28,6 +29,7 @@
 - A converter that's caught as a zombie after dying of a signal counts as killed, even if it isn't listed.
 - A killed converter counts as watched, and its processor time counts, up to the sample that found it gone or dead, just as if it had completed. It doesn't complete there. The estimate assumes that it would have gone on like the others of its age.
 - A converter that no sample found gone or dead counts only up to the last sample that found it alive, even if it's listed. So does one that died of a signal, if an older log doesn't say when it was found.
+- A timeout that no converter of the group was seen alive beyond keeps its row in the table, but counts as not known to keep within the allowed loss. Any sighting at a greater age will do, even a single one or one beyond a gap.
 - A listed kill applies to any converter that had its process id within five minutes of that time. Kills that fit no converter get a warning. A list that can't be read, or has no header, is refused.
 - If two samples are more than two intervals and two seconds apart, the time between them wasn't watched, and a converter that vanished in it counts as left running.
 - If gaps split a group's evidence, the report shows the curve with the most completions. `chance` can use any of them.

@@ -28,7 +28,22 @@ pub data Counts { completed: Size = 0, killed: Size = 0, left_running: Size = 0 
 
 pub fn Counts.total(self) -> Int { @completed + @killed + @left_running }
 
-pub data Group { program: Text, size: SizeClass, counts: Counts, evidence: Evidence }
+pub data Group {
+  program: Text,
+  size: SizeClass,
+  counts: Counts,
+  evidence: Evidence,
+
+  // The greatest age at which any was seen alive. The stretches don't say: one can end where its
+  // converter was found gone, and a converter that was seen just once may have none.
+  oldest_alive: Duration,
+}
+
+data Gathered {
+  counts: Counts = Counts {},
+  stretches: List<Stretch> = [],
+  oldest_alive: Duration = 0s,
+}
 
 // Every converter in a log.
 pub type History { by_boot: Map<Text, Map<ProcessKey, Converter>> }
@@ -48,24 +63,26 @@ pub fn History.add(edit self, batch: Batch) {
 
 // Returns the groups in order of program, and then of size.
 pub fn History.groups(self, kills: Kills) -> List<Group> {
-  var gathered = Map<(Text, SizeClass), (Counts, List<Stretch>)>()
+  var gathered = Map<(Text, SizeClass), Gathered>()
   for _, known in @by_boot {
     for _, converter in known {
       key = (copy converter.program, size_class(converter.input_bytes))
-      edit group = gathered.get_or_insert(key, (Counts {}, []))
+      edit group = gathered.get_or_insert(key, Gathered {})
       match converter.fate(kills) {
-        :completed => group.0.completed += 1
-        :killed => group.0.killed += 1
-        :left_running => group.0.left_running += 1
+        :completed => group.counts.completed += 1
+        :killed => group.counts.killed += 1
+        :left_running => group.counts.left_running += 1
       }
 
-      group.1.append(converter.stretches(kills))
+      group.stretches.append(converter.stretches(kills))
+      group.oldest_alive = max(group.oldest_alive, converter.last_alive.age)
     }
   }
 
   var groups = List<Group>()
-  for (program, size), (counts, stretches) in take gathered {
-    groups.push(Group { program, size, counts, evidence: Evidence.new(stretches) })
+  for (program, size), group in take gathered {
+    Gathered { counts, stretches, oldest_alive } = take group
+    groups.push(Group { program, size, counts, evidence: Evidence.new(stretches), oldest_alive })
   }
 
   groups.sort_by(group => (group.program[..], Int(group.size)))

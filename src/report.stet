@@ -20,7 +20,7 @@ pub fn describe(group: Group, policy: Policy, soon: Duration) -> Text {
     + "{counts.completed.with_commas()} completed, {counts.killed.with_commas()} killed, "
     + "{counts.left_running.with_commas()} left running.\n"
 
-  analysis = timeouts.analyze(group.evidence, policy)
+  analysis = timeouts.analyze(group.evidence, group.oldest_alive, policy)
     else return heading + "No timeout is recommended: none was watched for long enough.\n"
 
   heading

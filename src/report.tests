@@ -1,12 +1,12 @@
 import ./evidence { Stretch }
 import ./groups { Counts }
-import ./samples { Sample, completed, evidence_of, left_running }
+import ./samples { Sample, completed, evidence_of, left_running, oldest_in }
 
 const usual = Policy { max_loss: certain / 100, max_stuck: certain / 20 }
 
 fn group_of(take evidence: Evidence) -> Group {
   counts = Counts { completed: 194, killed: 1, left_running: 5 }
-  Group { program: "ocr", size: :medium, counts, evidence }
+  Group { program: "ocr", size: :medium, counts, oldest_alive: oldest_in(evidence), evidence }
 }
 
 fn report_on(take stretches: List<Stretch>) -> Text {

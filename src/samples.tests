@@ -27,6 +27,11 @@ pub fn left_running(count: Size, to: Duration, from: Duration = 0s) -> List<Stre
   List.filled(count, Stretch { from, to, processor: to - from })
 }
 
+// Takes each converter to have been seen alive to the very end of its stretch.
+pub fn oldest_in(evidence: Evidence) -> Duration {
+  evidence.stretches.map(stretch => stretch.to).max() else 0s
+}
+
 // A slow estimate of the chance of getting from one age to another, a second at a time.
 pub fn model_running(samples: [Sample], start: Int, age: Int) -> F64? {
   var running = 1.0

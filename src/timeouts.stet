@@ -90,10 +90,20 @@ pub type Reason = too_few_completions | loses_too_many | saves_too_little
 pub data Analysis { curve: Curve, comparisons: List<Comparison>, advice: Advice }
 
 // Recommends the shortest timeout that keeps to the policy and is worth having.
-fn advise(evidence: Evidence, curve: Curve, comparisons: [Comparison], policy: Policy) -> Advice {
+fn advise(
+  evidence: Evidence,
+  oldest_alive: Duration,
+  curve: Curve,
+  comparisons: [Comparison],
+  policy: Policy,
+) -> Advice {
   if curve.completions() < min_completions { return :no_timeout(:too_few_completions) }
 
   safe = comparisons.filter(comparison => {
+    // The curve runs on to the samples that found the last converters gone, though they may all
+    // have ended before the timeout.
+    if comparison.timeout >= oldest_alive { return false }
+
     is_stuck = are_stuck(evidence, curve, policy, comparison.timeout)
     (if is_stuck { comparison.lost } else { comparison.stopped }) <= policy.max_loss
   })
@@ -108,8 +118,14 @@ fn advise(evidence: Evidence, curve: Curve, comparisons: [Comparison], policy: P
   :give_up(chosen)
 }
 
-// Returns none if there's no evidence at all.
-pub fn analyze(evidence: Evidence, policy: Policy) -> Analysis? {
+// `oldest_alive` is the greatest age at which a converter was seen alive. Returns none if there's
+// no evidence at all.
+pub fn analyze(evidence: Evidence, oldest_alive: Duration, policy: Policy) -> Analysis? {
+  // Some converter was seen to outlive the timeout.
+  claim if result is some(analysis) and analysis.advice is :give_up(chosen) {
+    chosen.timeout < oldest_alive
+  }
+
   // Some converter was watched at the timeout's age, and some converter was watched beyond it.
   claim if result is some(analysis) and analysis.advice is :give_up(chosen) {
     curves.is_watched(evidence.stretches, chosen.timeout)
@@ -127,6 +143,6 @@ pub fn analyze(evidence: Evidence, policy: Policy) -> Analysis? {
 
   curve = try Curve.best(evidence)
   comparisons = compare(evidence, curve)
-  advice = advise(evidence, curve, comparisons, policy)
+  advice = advise(evidence, oldest_alive, curve, comparisons, policy)
   Analysis { curve, comparisons, advice }
 }

@@ -1,11 +1,12 @@
 import ./evidence { Stretch }
-import ./samples { completed, left_running }
+import ./samples { completed, left_running, oldest_in }
 
 const percent = certain / 100
 const usual = Policy { max_loss: percent, max_stuck: 5 * percent }
 
 fn advice_for(take stretches: List<Stretch>, policy: Policy = usual) -> Text {
-  analysis = analyze(Evidence.new(stretches), policy) else return "no evidence"
+  evidence = Evidence.new(stretches)
+  analysis = analyze(evidence, oldest_in(evidence), policy) else return "no evidence"
   match analysis.advice {
     :give_up(chosen) => "{chosen.timeout}"
     :no_timeout(reason) => copy reason.name
@@ -79,7 +80,7 @@ test "a recommended timeout would have lost no more of these very converters tha
   for life in lives { stretches.append(completed(1, (Int(life) + 1) * 1s)) }
 
   policy = Policy { max_loss: allowed * percent, max_stuck: certain }
-  analysis = analyze(Evidence.new(stretches), policy) else panic("there is evidence")
+  analysis = analyze(Evidence.new(stretches), 1h, policy) else panic("there is evidence")
   :give_up(chosen) = analysis.advice else panic("five minutes would lose nothing")
   lost = stretches.count(stretch => stretch.completes and stretch.to > chosen.timeout)
   expect lost * 100 <= allowed * stretches.size
