@@ -33,6 +33,7 @@ pub type Converter {
 
 pub fn Converter.new(record: Record) -> Converter {
   claim result.first_seen == record.readings[0].age and result.ending == record.ending
+  claim result.last_alive == record.readings.last()
 
   var converter = Converter {
     program: record.program,
@@ -53,7 +54,9 @@ pub fn Converter.new(record: Record) -> Converter {
 // If the record starts after the one before it ended, the ages in between weren't watched.
 pub fn Converter.add(edit self, record: Record) {
   claim @first_seen == old @first_seen
-  claim if succeeds { @ending == record.ending }
+  claim if succeeds {
+    @ending == record.ending and @last_alive == record.readings.last()
+  }
 
   if record.readings[0].age < @last_alive.age { fail Overlap { pid: @pid } }
   @last_alive = record.readings[0]

@@ -61,11 +61,29 @@ pub fn History.add(edit self, batch: Batch) {
   }
 }
 
+spec fn History.has_seen_alive(self, program: Text, size: SizeClass, age: Duration) -> Bool {
+  any _, known in @by_boot {
+    any _, converter in known {
+      converter.program == program
+        and size_class(converter.input_bytes) == size
+        and converter.last_alive.age >= age
+    }
+  }
+}
+
 // Returns the groups in order of program, and then of size.
 pub fn History.groups(self, kills: Kills) -> List<Group> {
+  claim every group in result {
+    @has_seen_alive(group.program, group.size, group.oldest_alive)
+  }
+
   var gathered = Map<(Text, SizeClass), Gathered>()
   for _, known in @by_boot {
+    invariant every key, group in gathered { @has_seen_alive(key.0, key.1, group.oldest_alive) }
+
     for _, converter in known {
+      invariant every key, group in gathered { @has_seen_alive(key.0, key.1, group.oldest_alive) }
+
       key = (copy converter.program, size_class(converter.input_bytes))
       edit group = gathered.get_or_insert(key, Gathered {})
       match converter.fate(kills) {
