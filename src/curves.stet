@@ -41,6 +41,19 @@ spec fn falls_by_shares(steps: [Step]) -> Bool {
   }
 }
 
+// Each step is at the next age at which the counts change.
+spec fn follows_changes(
+  evidence: Evidence,
+  start: Duration,
+  until: Duration,
+  steps: [Step],
+) -> Bool {
+  every i, step in steps {
+    before = if i == 0 { start } else { steps[i - 1].age }
+    before < until and evidence.next_change(before) == step.age
+  }
+}
+
 // To save time, the curve stops early at the first step that reaches `until`.
 pub fn Curve.from_age(evidence: Evidence, start: Duration, until: Duration = forever) -> Curve {
   claim result.start == start
@@ -60,6 +73,12 @@ pub fn Curve.from_age(evidence: Evidence, start: Duration, until: Duration = for
   }
 
   claim falls_by_shares(result.steps)
+
+  // It goes on for as long as it can.
+  claim follows_changes(evidence, start, until, result.steps)
+  claim if result.end() < until and evidence.next_change(result.end()) is some(age) {
+    evidence.watched_at(age) == 0
+  }
 
   var steps = List<Step>(), reached = start, running: Chance = certain
   while reached < until and evidence.next_change(reached) is some(age) {
@@ -123,4 +142,71 @@ pub proof fn never_rises(curve: Curve, younger: Duration, older: Duration) {
 // doesn't cover that time. Younger ages play no part, so gaps among them don't matter.
 pub fn chance_of_completing(evidence: Evidence, age: Duration, soon: Duration) -> Chance? {
   certain - try Curve.from_age(evidence, age, until: age + soon).running_at(age + soon)
+}
+
+// The two differ only in that some completions are missing from `listed`.
+spec fn has_fewer_completions(listed: [Stretch], unlisted: [Stretch]) -> Bool {
+  listed.size == unlisted.size and every i, stretch in listed {
+    stretch.from == unlisted[i].from
+      and stretch.to == unlisted[i].to
+      and (unlisted[i].completes or not stretch.completes)
+  }
+}
+
+// Taking away completions, as listing kills does, never raises a chance of completing, and never
+// turns an unknown chance into a known one.
+pub proof fn listing_never_raises(
+  listed: Evidence,
+  unlisted: Evidence,
+  age: Duration,
+  soon: Duration,
+) {
+  require has_fewer_completions(listed.stretches, unlisted.stretches)
+  claim if chance_of_completing(listed, age, soon) is some(after) {
+    chance_of_completing(unlisted, age, soon) is some(before) and after <= before
+  }
+
+  prove every at: Duration {
+    listed.watched_at(at) == unlisted.watched_at(at)
+      and listed.completed_at(at) <= unlisted.completed_at(at)
+  }
+
+  prove every at: Duration { listed.next_change(at) == unlisted.next_change(at) }
+
+  if Curve.from_age(listed, age, age + soon) returns high
+      and Curve.from_age(unlisted, age, age + soon) returns low {
+    prove every i in 0..min(high.steps.size, low.steps.size) {
+      high.steps[i].age == low.steps[i].age and high.steps[i].running >= low.steps[i].running
+    } by {
+      stays_above(listed, unlisted, age, age + soon, high.steps, low.steps, i)
+    }
+
+    prove high.steps.size == low.steps.size
+  }
+}
+
+proof fn stays_above(
+  listed: Evidence,
+  unlisted: Evidence,
+  start: Duration,
+  until: Duration,
+  high: [Step],
+  low: [Step],
+  i: Int,
+) {
+  require 0 <= i < min(high.size, low.size)
+  require follows_changes(listed, start, until, high), follows_changes(unlisted, start, until, low)
+  require falls_by_shares(high), falls_by_shares(low)
+  require every at: Duration { listed.next_change(at) == unlisted.next_change(at) }
+  require every j in 0..=i {
+    if high[j].age == low[j].age {
+      high[j].watched == low[j].watched and high[j].completed <= low[j].completed
+    }
+  }
+
+  claim high[i].age == low[i].age and high[i].running >= low[i].running
+
+  if i > 0 {
+    stays_above(listed, unlisted, start, until, high, low, i - 1)
+  }
 }

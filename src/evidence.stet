@@ -69,7 +69,7 @@ pub fn Evidence.completed_at(self, age: Duration) -> Size {
 
 fn first_above(sorted: [Duration], age: Duration) -> Duration? {
   proved require sorted.is_sorted()
-  claim if result is some(first) { first > age }
+  claim if result is some(first) { first > age and sorted.has(first) }
   claim every other in sorted { other <= age or (result is some(first) and first <= other) }
 
   sorted.get(sorted.partition_point(other => other <= age))
@@ -77,7 +77,10 @@ fn first_above(sorted: [Duration], age: Duration) -> Duration? {
 
 // Returns the first age above this one at which a stretch starts or ends.
 pub fn Evidence.next_change(self, age: Duration) -> Duration? {
-  claim if result is some(next) { next > age }
+  claim if result is some(next) {
+    next > age and any stretch in @stretches { stretch.from == next or stretch.to == next }
+  }
+
   claim every stretch in @stretches {
     (stretch.from <= age or (result is some(next) and next <= stretch.from))
       and (stretch.to <= age or (result is some(next) and next <= stretch.to))
