@@ -82,8 +82,6 @@ pub fn History.groups(self, kills: Kills) -> List<Group> {
     invariant every key, group in gathered { @has_seen_alive(key.0, key.1, group.oldest_alive) }
 
     for _, converter in known {
-      invariant every key, group in gathered { @has_seen_alive(key.0, key.1, group.oldest_alive) }
-
       key = (copy converter.program, size_class(converter.input_bytes))
       edit group = gathered.get_or_insert(key, Gathered {})
       match converter.fate(kills) {
