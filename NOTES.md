@@ -5,6 +5,7 @@
 - **Is a converter that exits with an error "completed"?** We say yes: it ended by itself, and its exit code is seldom visible. That makes timeouts look costlier than they are, and never cheaper.
 - **How many lost completions are acceptable?** SPEC.md doesn't say. We allow 1%, and `--max-loss` changes it.
 - **Would the converters that outlast the evidence ever have completed?** Nobody can know. We count them as lost completions unless they have been watched long enough to be called stuck. README.md has the rule.
+- **Should one completion at the very end take a curve to 0%?** Converters that are killed at a limit are found gone over the next interval, so the last ages have very few watched. If the last one found is a completion, the curve falls to 0% there, and `chance` says 100%. It's rare with many kills, and likelier with few kills or a long `--every`. We leave the estimate as it is.
 
 ## What must always hold
 1. A converter that's still running never counts as completed.

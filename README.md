@@ -39,18 +39,20 @@ Each command has `--help`. Part of a report on a simulated firm's converters:
     4711,2027-01-08T09:30:00+01:00
 
 ## How it chooses
-The curves are Kaplan-Meier estimates, in which a converter counts only at the ages at which it was watched. A curve stops at the first age at which nothing was.
+The curves are Kaplan-Meier estimates, in which a converter counts only at the ages at which it was watched. A curve stops at the first age at which nothing was. A killed converter is watched for as long as it would have been if it had completed, which is up to the sample that found it gone or dead.
 
-It recommends the shortest round timeout that lies inside the curve, loses the completions of at most 1% of documents (`--max-loss`), and saves at least as large a share of processor time as it loses. The curve needs 20 completions first.
+It recommends the shortest round timeout that lies inside the curve, is below an age at which a converter of the group was seen alive, loses the completions of at most 1% of documents (`--max-loss`), and saves at least as large a share of processor time as it loses. The curve needs 20 completions first.
 
 Converters that outlast the evidence count as lost completions, unless they can be called stuck. For that, they have to be at most 5% of all (`--max-stuck`), five converters have to have been watched at twice the timeout's age, and no older one may have been seen to complete. With `--max-stuck 0`, none is ever called stuck.
 
 ## What's proved
-- A process that a sample shows alive, or couldn't read, isn't recorded as having exited. A converter completes only if its last record says that it exited.
+- A process that a sample shows alive, or couldn't read, isn't recorded as having exited or died. A converter completes only if its last record says that it exited.
 - A converter never completes if its process id is listed as killed, either with no time or with one in its life. Reading the list, and working out the clock times of that life, are only tested.
+- If a converter's last record says when it was found gone or dead, it's watched from its last sample alive until then, with that processor time. Otherwise it counts at no age past that sample. What `watch` writes there is only tested.
+- No list of kills changes the ages at which a converter is watched, or its processor time. Taking completions away from a group, with the same ages watched, never raises a chance of completing, or turns an unknown one into a number. Putting those two together for a whole log is only tested.
 - A converter counts at no age before its first reading, and each age's counts of watched and completed converters are exact. Sorting converters into groups is only tested.
 - A curve never rises, has no age at which nothing was watched, and falls at each step by the share of the watched converters that completed there.
-- If a timeout is recommended, a converter was watched at that age and just beyond it. The curve falls by no more than `--max-loss` after it, and stands no higher there than `--max-loss` and `--max-stuck` together. These are facts about the estimate, and not promises about future documents.
+- If a timeout is recommended, a converter was watched at that age and just beyond it. The timeout is below the group's oldest age alive, which one of its converters had reached by its last sample alive. The curve falls by no more than `--max-loss` after it, and stands no higher there than `--max-loss` and `--max-stuck` together. These are facts about the estimate, and not promises about future documents.
 
 ## What's only tested
 Everything else is, including reading /proc, recognizing converters and their inputs, the log, the choice among curves and timeouts, processor time, and the printed text. The tests compare the estimates with slow models, a published curve, and 200,000 simulated converters whose true lifetimes are known. They also stop the observer by signals, kills and power cuts, and run it against real processes. The order of a record's readings is checked whenever one is made or read.
