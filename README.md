@@ -52,7 +52,8 @@ Converters that outlast the evidence count as lost completions, unless they can 
 - No list of kills changes the ages at which a converter is watched, or its processor time. Taking completions away from a group, with the same ages watched, never raises a chance of completing, or turns an unknown one into a number. Putting those two together for a whole log is only tested.
 - A converter counts at no age before its first reading, and each age's counts of watched and completed converters are exact. Sorting converters into groups is only tested.
 - A curve never rises, has no age at which nothing was watched, and falls at each step by the share of the watched converters that completed there.
-- If a timeout is recommended, a converter was watched at that age and just beyond it. The timeout is below the group's oldest age alive, which one of its converters had reached by its last sample alive. The curve falls by no more than `--max-loss` after it, and stands no higher there than `--max-loss` and `--max-stuck` together. These are facts about the estimate, and not promises about future documents.
+- If a timeout is recommended, a converter was watched at that age and just beyond it. The curve falls by no more than `--max-loss` after it, and stands no higher there than `--max-loss` and `--max-stuck` together. These are facts about the estimate, and not promises about future documents.
+- A recommended timeout is below the age that its group keeps as its oldest, and some converter of that group was seen alive at that age or later. That the report passes the right group's age to the advice is only tested.
 
 ## What's only tested
 Everything else is, including reading /proc, recognizing converters and their inputs, the log, the choice among curves and timeouts, processor time, and the printed text. The tests compare the estimates with slow models, a published curve, and 200,000 simulated converters whose true lifetimes are known. They also stop the observer by signals, kills and power cuts, and run it against real processes. The order of a record's readings is checked whenever one is made or read.
