@@ -54,12 +54,15 @@ fn count_in(fields: [[u8]], number: Int) -> Size? {
 // Its times are measured from the machine's boot, as start times are, so setting the date changes
 // no age.
 pub data Snapshot {
-  began: Duration,     // What it shows alive was alive until this time at least.
-  finished: Duration,  // What it doesn't show had gone by this time.
+  // The followed processes that it shows alive were alive at this time, and those that it shows
+  // ended had ended by then. If it dated the ends any later, then after an observer's last sample
+  // they would be all that was watched at their age.
+  time: Duration,
+  finished: Duration,  // when the last process had been read
   boot_time: Moment,
   statuses: Map<Pid, Status>,
   unreadable: Set<Pid>,  // These may well be alive.
-} where began <= finished
+} where time <= finished
 
 pub fn start_of(key: ProcessKey) -> Duration { tick * key.start_ticks }
 
@@ -75,29 +78,47 @@ pub fn since_boot() -> Duration {
 
 pub fn boot_id() -> Text { copy io.read_text("/proc/sys/kernel/random/boot_id").trim() }
 
-// The processes in `expected` are looked for even if /proc doesn't list them.
-pub fn take_snapshot(expected: [Pid]) -> Snapshot {
-  began = since_boot()
-  boot_time = Clock.now() - began
+// The processes in `followed` are looked for even if /proc doesn't list them.
+pub fn take_snapshot(followed: [ProcessKey]) -> Snapshot {
+  var statuses = Map<Pid, Status>(), unreadable = Set<Pid>()
+
+  // One that's found ended may have ended after `time`. So the rest are read again, at a later
+  // time, until they're all found alive. Each pass but the last leaves fewer.
+  var alive = copy followed, time = since_boot()
+  loop {
+    count = alive.size
+    for key in alive { look_at(key.pid, edit statuses, edit unreadable) }
+    alive.retain(key => {
+      statuses.get(key.pid) is some(status) and status.key == key and status.state is :alive
+    })
+
+    if alive.size == count { break }
+    time = since_boot()
+  }
 
   // Parents usually have lower ids. Reading them first keeps a child that's waited for meanwhile
   // from having its processor time counted twice.
-  var pids = io.list_names("/proc").filter_map(name => Pid.of(try name.to_int())) + expected
-  pids.sort()
-  pids.dedup()
-
-  var statuses = Map<Pid, Status>(), unreadable = Set<Pid>()
-  for pid in pids {
-    stat = io.read("/proc/{pid}/stat") catch e {
-      // /proc can be mounted so as to hide a process, so the kernel has to confirm that it's gone.
-      // A process that ends during the read gives :other.
-      has_gone = e.reason is :missing | :other and not Process.is_alive(pid)
-      if not has_gone { unreadable.add(pid) }
-      continue
-    }
-
-    if parse_stat(stat) is some(status) { statuses[pid] = status } else { unreadable.add(pid) }
+  done = Set.of(followed)
+  pids = io.list_names("/proc").filter_map(name => Pid.of(try name.to_int()))
+  for pid in pids.sorted() {
+    if statuses.get(pid) is some(status) and done.has(status.key) { continue }
+    look_at(pid, edit statuses, edit unreadable)
   }
 
-  Snapshot { began, finished: since_boot(), boot_time, statuses, unreadable }
+  finished = since_boot()
+  Snapshot { time, finished, boot_time: Clock.now() - finished, statuses, unreadable }
+}
+
+// Replaces what was known of this process.
+fn look_at(pid: Pid, edit statuses: Map<Pid, Status>, edit unreadable: Set<Pid>) {
+  statuses.swap_remove(pid)
+  stat = io.read("/proc/{pid}/stat") catch e {
+    // /proc can be mounted so as to hide a process, so the kernel has to confirm that it's gone.
+    // A process that ends during the read gives :other.
+    has_gone = e.reason is :missing | :other and not Process.is_alive(pid)
+    if not has_gone { unreadable.add(pid) }
+    return
+  }
+
+  if parse_stat(stat) is some(status) { statuses[pid] = status } else { unreadable.add(pid) }
 }

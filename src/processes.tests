@@ -52,9 +52,9 @@ test "a process that's hidden or can't be read hasn't gone"
   Fs.denied = ["/proc/6/stat"]
   Process.live_pids = [7]
 
-  snapshot = take_snapshot([7, 8])
+  snapshot = take_snapshot([7, 8].map(pid => ProcessKey { pid, start_ticks: 0 }))
   expect snapshot.statuses.keys() == [2268]
-  expect snapshot.unreadable.keys() == [5, 6, 7]
+  expect snapshot.unreadable.keys().sorted() == [5, 6, 7]
   expect snapshot.status(ProcessKey { pid: 2268, start_ticks: 31882 }) is not none
   expect snapshot.status(ProcessKey { pid: 2268, start_ticks: 1 }) is none
 }

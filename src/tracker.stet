@@ -25,7 +25,7 @@ pub type Tracker {
 
 pub fn Tracker.new(max_gap: Duration) -> Tracker { Tracker { max_gap } }
 
-pub fn Tracker.pids(self) -> List<Pid> { @followed.map((key, _) => key.pid) }
+pub fn Tracker.followed_keys(self) -> List<ProcessKey> { @followed.keys() }
 
 pub fn Tracker.is_too_late(self, snapshot: Snapshot) -> Bool {
   @previous is some(previous) and snapshot.finished - previous > @max_gap
@@ -34,7 +34,7 @@ pub fn Tracker.is_too_late(self, snapshot: Snapshot) -> Bool {
 // `identify` is only asked about processes that aren't followed yet. So a converter that turns into
 // another program, as a wrapper script does, stays the same converter.
 pub fn Tracker.observe(edit self, snapshot: Snapshot, identify: fn(Status, Moment) -> Identity?) {
-  require @previous is none or (@previous is some(previous) and previous < snapshot.began)
+  require @previous is none or (@previous is some(previous) and previous < snapshot.time)
 
   // A stall counts as leaving and coming back, for those that ended in it and those that didn't.
   if @is_too_late(snapshot) {
@@ -43,7 +43,7 @@ pub fn Tracker.observe(edit self, snapshot: Snapshot, identify: fn(Status, Momen
     }
   }
 
-  @previous = snapshot.began
+  @previous = snapshot.time
   @find_new(snapshot, identify)
   @workers.retain((key, _) => snapshot.status(key) is not none or snapshot.unreadable.has(key.pid))
 
@@ -71,7 +71,7 @@ fn Tracker.find_new(edit self, snapshot: Snapshot, identify: fn(Status, Moment) 
 
     if @owner_of(snapshot, status) is some(owner) {
       @workers[key] = owner
-    } else if status.state is :alive and start_of(key) <= snapshot.began {
+    } else if status.state is :alive and start_of(key) <= snapshot.time {
       started = snapshot.boot_time + start_of(key)
       identity = identify(status, started) else continue
       @followed[key] = Followed { key, identity, started }
@@ -123,15 +123,15 @@ fn Followed.follow(edit self, snapshot: Snapshot, by_workers: Duration) -> Recor
   )
 
   @started = snapshot.boot_time + start_of(@key)
-  ended = Reading { age: snapshot.finished - start_of(@key), processor }
+  reading = Reading { age: snapshot.time - start_of(@key), processor }
   match sighting(snapshot, @key) {
     :alive => {
-      @add(Reading { age: snapshot.began - start_of(@key), processor })
+      @add(reading)
       none
     }
     :unreadable => @close(:running)
-    :signaled => @close(:signaled_at(ended))
-    :gone => @close(:exited(ended))
+    :signaled => @close(:signaled_at(reading))
+    :gone => @close(:exited(reading))
   }
 }
 

@@ -16,7 +16,7 @@ fn process(
 
 fn Tracker.see(edit self, second: Int, statuses: [Status], unreadable: [Pid] = []) {
   snapshot = Snapshot {
-    began: second * 1s,
+    time: second * 1s,
     finished: second * 1s,
     boot_time: Moment.epoch(),
     statuses: Map.of(statuses, status => (status.key.pid, status)),

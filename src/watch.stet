@@ -43,13 +43,13 @@ pub fn run(edit log: log_file.Writer, programs: [Text], interval: Duration, leng
 
 // Returns the time of the sample.
 fn sample(edit tracker: Tracker, programs: [Text]) -> Duration {
-  snapshot = processes.take_snapshot(tracker.pids())
+  snapshot = processes.take_snapshot(tracker.followed_keys())
   if tracker.is_too_late(snapshot) {
     Log.line("too-long: a sample was late, so the time since the one before doesn't count")
   }
 
   tracker.observe(snapshot, (status, started) => recognition.identify(status, started, programs))
-  snapshot.began
+  snapshot.time
 }
 
 fn save(edit log: log_file.Writer, boot: Str, edit tracker: Tracker) {

@@ -3,8 +3,14 @@
 import server/scenarios {
   CommandResult, power_loss, read_file, remove_file, run_command, start_command, wait, write_file,
 }
+import system { At, FakeDisk }
+import tasks
+import unix { FakeProcess }
+import ./curves { certain, chance_of_completing }
+import ./groups { History }
+import ./kills { Kills }
 import ./main
-import ./records { header }
+import ./records { Pid, header }
 
 fn with_machine(scene: fn()) {
   scenarios.run(
@@ -16,9 +22,11 @@ fn with_machine(scene: fn()) {
 }
 
 // The process has been running since the machine booted.
+fn running_stat(pid: Int) -> Text { "{pid} (ocr) S 1{" 0".repeat(48)}\n" }
+
 fn add_converter(pid: Int) {
   write_file("/proc/{pid}/cmdline", "ocr\0")
-  write_file("/proc/{pid}/stat", "{pid} (ocr) S 1{" 0".repeat(48)}\n")
+  write_file("/proc/{pid}/stat", running_stat(pid))
 }
 
 fn end_converter(pid: Int) { remove_file("/proc/{pid}/stat") }
@@ -143,4 +151,95 @@ test "a command line that could never work is refused" with scenarios {
   with_machine(() => {
     expect run_command("watch log {each("", "/bin/ocr", "ocr --every 1ms")}").exit_code == 2
   })
+}
+
+// On the simulated machine above, a sample takes no time. Here each read takes 10ms, and converters
+// can end meanwhile. `ends` has each one's time since boot, which is its age too.
+type SlowProc { ends: Map<Pid, Duration> }
+
+SlowProc is Fs {
+  fn read(self, at: At, max_bytes: Int) -> Fs.read {
+    _ = tasks.sleep(10ms)
+    for pid, end in @ends {
+      if at is :path(path) and path.display() == "/proc/{pid}/stat" and end < since_boot() {
+        return :failed(:missing)
+      }
+    }
+
+    match Fs.read(at, max_bytes) {
+      :ok(bytes) => :ok(bytes)
+      :failed(reason) => :failed(reason)
+      else => panic("a fake disk answers at once")
+    }
+  }
+
+  forward begin,
+    write,
+    list,
+    list_with_stat,
+    stat_path,
+    prefetch,
+    mkdir,
+    mkdir_above,
+    rename,
+    remove
+}
+
+fn disk_with(ends: Map<Pid, Duration>) -> FakeDisk {
+  var disk = FakeDisk.new()
+  for pid, _ in ends {
+    disk.write_file("/proc/{pid}/cmdline", "ocr\0")
+    disk.write_file("/proc/{pid}/stat", running_stat(pid))
+  }
+
+  disk
+}
+
+// Samples at these times since boot, and then stops.
+fn sample_slowly(ends: Map<Pid, Duration>, times: [Duration]) -> Batch {
+  var tracker = Tracker.new(5s)
+  with Fs, Disk, FileInfo, FileControl = disk_with(ends), Process = FakeProcess.new() {
+    with Fs = SlowProc { ends } {
+      for time in times {
+        _ = tasks.sleep(time - since_boot())
+        _ = sample(edit tracker, ["ocr"])
+      }
+    }
+  }
+
+  Batch { boot: "b", records: tracker.take_records() }
+}
+
+test "a completion at the last sample isn't taken for the fate of them all" {
+  var history = History.new()
+  history.add(sample_slowly(Map.of_pairs([(2, 2.5s), (3, 1h), (4, 1h), (5, 1h)]), [1s, 2s, 3s]))
+  evidence = history.groups(Kills.of([]))[0].evidence
+  expect chance_of_completing(evidence, 2s, 1h) is none
+
+  last_age = evidence.stretches.map(stretch => stretch.to).max() else panic("no evidence")
+  expect chance_of_completing(evidence, 2s, last_age - 2s) == certain / 4
+}
+
+// Each is in steps of 10ms from just before the last sample, so many fall within it.
+type Ends = List<EndStep> where it.size <= 8
+type EndStep = Int where 0 <= it <= 30
+
+test "a sample dates every converter to one instant, which is true of each" (steps: Ends) {
+  var ends = Map<Pid, Duration>()
+  ends[2] = 1h
+  for index, step in steps { ends[index + 3] = 1985ms + step * 10ms }
+
+  records = sample_slowly(ends, [1s, 2s]).records
+  expect records.size == ends.size
+
+  var instants = Set<Duration>()
+  for record in records {
+    end = ends[record.process.pid]
+    last_alive = record.readings[record.readings.size - 1].age
+    expect last_alive <= end
+    if record.ending.reading() is some(ended) { expect end <= ended.age }
+    instants.add(record.ending.reading()?.age else last_alive)
+  }
+
+  expect instants.size == 1
 }
