@@ -22,6 +22,43 @@ pub type Tracker {
   workers: Map<ProcessKey, ProcessKey> = Map(),
   closed: List<Record> = [],
 }
+  claim every key, converter in @followed { converter.key == key }
+
+  // Every open record reaches the latest sample, and no closed one goes beyond it.
+  claim every key, converter in @followed {
+    if converter.readings.last() is some(last) {
+      @previous is some(latest) and last.age == latest - start_of(key)
+    }
+  }
+
+  claim every record in @closed {
+    @previous is some(latest) and last_age(record) <= latest - start_of(record.process)
+  }
+
+// The age at which the record's converter was found ended, or else was last seen alive.
+spec fn last_age(record: Record) -> Duration {
+  record.ending.reading()?.age else record.readings.last()?.age else 0s
+}
+
+spec fn has_record(records: [Record], converter: Followed, until: Duration) -> Bool {
+  any record in records {
+    record.process == converter.key
+      and record.readings == converter.readings
+      and last_age(record) == until - start_of(converter.key)
+  }
+}
+
+// If the converter had an open record, that's either still open, or was closed at `time`.
+spec fn has_carried_on(
+  before: Followed,
+  followed: Map<ProcessKey, Followed>,
+  closed: [Record],
+  time: Duration,
+) -> Bool {
+  first = before.readings.first() else return true
+  has_record(closed, before, until: time)
+    or (followed.get(before.key) is some(after) and after.readings.first() == first)
+}
 
 pub fn Tracker.new(max_gap: Duration) -> Tracker { Tracker { max_gap } }
 
@@ -36,14 +73,30 @@ pub fn Tracker.is_too_late(self, snapshot: Snapshot) -> Bool {
 pub fn Tracker.observe(edit self, snapshot: Snapshot, identify: fn(Status, Moment) -> Identity?) {
   require @previous is none or (@previous is some(previous) and previous < snapshot.time)
 
-  // A stall counts as leaving and coming back, for those that ended in it and those that didn't.
-  if @is_too_late(snapshot) {
-    for _, edit converter in @followed {
-      if converter.close(:running) is some(record) { @closed.push(record) }
+  claim @previous == snapshot.time and (old @closed).is_prefix_of(@closed)
+
+  // The time since the sample before counts for every converter that was being watched and could
+  // be read, up to the same instant, whether it ended or ran on.
+  claim every key, before in old @followed {
+    if not (old self).is_too_late(snapshot) and not snapshot.unreadable.has(key.pid) {
+      has_carried_on(before, @followed, @closed, snapshot.time)
     }
   }
 
-  @previous = snapshot.time
+  // After a stall it counts for none: no converter ends in it, and those that ran on start afresh.
+  claim if (old self).is_too_late(snapshot) {
+    (every record in @closed[old @closed.size..] { record.ending is :running })
+      and every _, after in @followed { after.readings.size <= 1 }
+  }
+
+  // A process that's alive, or that couldn't be looked at, is never recorded as having ended.
+  claim every record in @closed[old @closed.size..] {
+    record.ending is :running or not may_be_alive(snapshot, record.process)
+  }
+
+  // A stall counts as leaving and coming back, for those that ended in it and those that didn't.
+  if @is_too_late(snapshot) { @close_all() }
+
   @find_new(snapshot, identify)
   @workers.retain((key, _) => snapshot.status(key) is not none or snapshot.unreadable.has(key.pid))
 
@@ -54,15 +107,63 @@ pub fn Tracker.observe(edit self, snapshot: Snapshot, identify: fn(Status, Momen
     }
   }
 
+  @follow_all(snapshot, by_workers)
+}
+
+fn Tracker.close_all(edit self) {
+  claim (old @closed).is_prefix_of(@closed)
+  claim every record in @closed[old @closed.size..] { record.ending is :running }
+  claim every _, converter in @followed { converter.readings.is_empty() }
+
+  for _, edit converter in @followed {
+    if converter.close(:running) is some(record) { @closed.push(record) }
+  }
+}
+
+fn Tracker.follow_all(edit self, snapshot: Snapshot, by_workers: Map<ProcessKey, Duration>) {
+  proved require @previous is none or (@previous is some(previous) and previous < snapshot.time)
+  claim @previous == snapshot.time and (old @closed).is_prefix_of(@closed)
+  claim every key, before in old @followed {
+    snapshot.unreadable.has(key.pid) or has_carried_on(before, @followed, @closed, snapshot.time)
+  }
+
+  claim if every _, before in old @followed { before.readings.is_empty() } {
+    @closed == old @closed and every _, after in @followed { after.readings.size <= 1 }
+  }
+
+  claim every record in @closed[old @closed.size..] {
+    record.ending is :running or not may_be_alive(snapshot, record.process)
+  }
+
   for key, edit converter in @followed {
+    invariant every other, before in old @followed {
+      @followed.get(other) is some(after)
+        and if _rest.has(other) {
+          after == before
+        } else {
+          after.key == other
+            and after.readings.size <= before.readings.size + 1
+            and (after.readings.is_empty()
+              or (after.readings.last()?.age == snapshot.time - start_of(other)
+                and sighting(snapshot, other) is :alive))
+            and (snapshot.unreadable.has(other.pid)
+              or has_carried_on(before, @followed, @closed, snapshot.time))
+        }
+    }
+
     record = converter.follow(snapshot, by_workers.get(key) else 0s) else continue
     @closed.push(record)
   }
 
   @followed.retain((key, _) => sighting(snapshot, key) is :alive | :unreadable)
+  @previous = snapshot.time
 }
 
 fn Tracker.find_new(edit self, snapshot: Snapshot, identify: fn(Status, Moment) -> Identity?) {
+  claim @closed == old @closed and @previous == old @previous
+  claim every key, before in old @followed { @followed.get(key) == before }
+  claim every key, after in @followed { (old @followed).has(key) or after.readings.is_empty() }
+
   // In this order, a parent comes before its children.
   statuses = snapshot.statuses.values().sorted_by(each => (each.key.start_ticks, each.key.pid))
   for status in statuses {
@@ -87,6 +188,24 @@ fn Tracker.owner_of(self, snapshot: Snapshot, status: Status) -> ProcessKey? {
 // Returns all that has been seen since the last call. Each open record is closed, and the next one
 // begins with its last reading.
 pub fn Tracker.take_records(edit self) -> List<Record> {
+  // Whenever the observer stops, it ends no converter. It hands over those that had ended, and
+  // with them every one that ran on, as far as the latest sample, which no record goes beyond.
+  claim (old @closed).is_prefix_of(result) and @closed.is_empty()
+  claim every record in result[old @closed.size..] { record.ending is :running }
+  claim every _, converter in old @followed {
+    converter.readings.is_empty()
+      or (@previous is some(latest) and has_record(result, converter, until: latest))
+  }
+
+  claim every record in result {
+    @previous is some(latest) and last_age(record) <= latest - start_of(record.process)
+  }
+
+  // If it carries on, it leaves no gap and covers no age twice.
+  claim every key, before in old @followed {
+    @followed.get(key) is some(after) and after.readings == before.readings.last_items(1)
+  }
+
   for _, edit converter in @followed {
     last = converter.readings.last() else continue
     if converter.close(:running) is some(record) { @closed.push(record) }
@@ -107,13 +226,37 @@ fn sighting(snapshot: Snapshot, key: ProcessKey) -> Sighting {
   }
 }
 
+spec fn may_be_alive(snapshot: Snapshot, key: ProcessKey) -> Bool {
+  snapshot.unreadable.has(key.pid) or any pid, status in snapshot.statuses {
+    pid == key.pid and status.key == key and status.state is :alive
+  }
+}
+
 // Returns the record that this snapshot closes, if any.
 fn Followed.follow(edit self, snapshot: Snapshot, by_workers: Duration) -> Record? {
   // A process that's alive, or that couldn't be looked at, is never recorded as having ended.
   claim if result is some(record) and record.ending is not :running {
-    not snapshot.unreadable.has(@key.pid) and every pid, status in snapshot.statuses {
-      not (pid == @key.pid and status.key == @key and status.state is :alive)
-    }
+    not may_be_alive(snapshot, @key)
+  }
+
+  claim @key == old @key
+  claim if sighting(snapshot, @key) is :alive {
+    result is none
+      and @readings.last()?.age == snapshot.time - start_of(@key)
+      and @readings.size <= old @readings.size + 1
+      and (old @readings.is_empty() or @readings.first() == old @readings.first())
+  } else {
+    @readings.is_empty() and (result is none) == old @readings.is_empty()
+  }
+
+  claim if result is some(record) {
+    record.process == @key
+      and record.readings == old @readings
+      and if snapshot.unreadable.has(@key.pid) {
+        record.ending is :running
+      } else {
+        last_age(record) == snapshot.time - start_of(@key)
+      }
   }
 
   // The total dips when a worker ends and nobody waits for it.
