@@ -49,6 +49,10 @@ pub fn Writer.open(path: Path) -> Writer {
 }
 
 pub fn Writer.add(edit self, batch: Batch) {
+  claim if succeeds {
+    @log.added == old @log.added + batch.line().bytes and @log.synced_size == @log.size
+  }
+
   @log.add(batch.line())
   @log.sync()
 }

@@ -1,7 +1,8 @@
 // These tests run the real main on a simulated machine, whose /proc is made of ordinary files.
 
 import server/scenarios {
-  CommandResult, power_loss, read_file, remove_file, run_command, start_command, wait, write_file,
+  CommandResult, main_host, power_loss, read_file, remove_file, run_command, start_command, wait,
+  write_file,
 }
 import system { At, FakeDisk }
 import tasks
@@ -51,6 +52,21 @@ test "records what ends and what's left running, whichever signal stops it" with
     end_converter(8)
     expect observer.wait_for_exit(5s) == 0
     expect counts() == "2 converters: 1 completed, 0 killed, 1 left running."
+  })
+}
+
+test "a shutdown in the middle of a sample completes nothing" with scenarios {
+  with_machine(() => {
+    for pid in [7, 8, 9] { add_converter(pid) }
+    observer = start_command("watch log ocr")
+    wait(10.5s)
+    main_host().edit_disk(disk => { expect disk.stall("/proc/7/stat") })
+    wait(1s)
+    observer.signal(each(:int, :term, :hup))
+    for pid in [8, 9] { end_converter(pid) }
+    main_host().edit_disk(disk => { _ = disk.stall(none) })
+    expect observer.wait_for_exit(5s) == 0
+    expect counts() == "3 converters: 0 completed, 0 killed, 3 left running."
   })
 }
 
@@ -202,7 +218,8 @@ fn sample_slowly(ends: Map<Pid, Duration>, times: [Duration]) -> Batch {
     with Fs = SlowProc { ends } {
       for time in times {
         _ = tasks.sleep(time - since_boot())
-        _ = sample(edit tracker, ["ocr"])
+        snapshot = processes.take_snapshot(tracker.followed_keys())
+        add_sample(edit tracker, snapshot, ["ocr"])
       }
     }
   }
