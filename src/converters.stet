@@ -24,16 +24,63 @@ pub type Converter {
   // What the latest record says.
   pub readonly last_alive: Reading,
   pub readonly ending: Ending,
-  survived: List<Stretch>,
+  pub readonly survived: List<Stretch>,
 }
   claim @first_seen <= @last_alive.age
+  claim if @ending.reading() is some(ended) { @last_alive.precedes(ended) }
+  claim is_disjoint(@survived)
   claim every stretch in @survived {
     not stretch.completes and @first_seen <= stretch.from and stretch.to <= @last_alive.age
   }
 
+// No age is in two of these stretches.
+spec fn is_disjoint(stretches: [Stretch]) -> Bool {
+  every j in 0..stretches.size {
+    every i in 0..j { stretches[i].to <= stretches[j].from }
+  }
+}
+
+// A record shows that its converter ran on from each of its readings to the next.
+pub spec fn survived_in(record: Record) -> [Stretch] {
+  readings = record.readings
+  range_list(1, readings.size).map(i => Stretch {
+    from: readings[i - 1].age,
+    to: readings[i].age,
+    processor: readings[i].processor - readings[i - 1].processor,
+  })
+}
+
+// The converter has what this record says, and nothing else.
+pub spec fn Converter.starts_with(self, record: Record) -> Bool {
+  @program == record.program
+    and @input_bytes == record.input_bytes
+    and @pid == record.process.pid
+    and @first_seen == record.readings.first()?.age
+    and @survived == survived_in(record)
+    and @ends_with(record)
+}
+
+// The converter has what it had before and what this record says, and nothing else.
+pub spec fn Converter.continues(self, before: Converter, record: Record) -> Bool {
+  @program == before.program
+    and @input_bytes == before.input_bytes
+    and @pid == before.pid
+    and @first_seen == before.first_seen
+    and @earliest <= before.earliest
+    and before.latest <= @latest
+    and @survived == before.survived + survived_in(record)
+    and @ends_with(record)
+}
+
+spec fn Converter.ends_with(self, record: Record) -> Bool {
+  @ending == record.ending
+    and @last_alive == record.readings.last()
+    and @earliest <= record.started
+    and record.started + (record.ending.reading()?.age else @last_alive.age) <= @latest
+}
+
 pub fn Converter.new(record: Record) -> Converter {
-  claim result.first_seen == record.readings[0].age and result.ending == record.ending
-  claim result.last_alive == record.readings.last()
+  claim result.starts_with(record)
 
   var converter = Converter {
     program: record.program,
@@ -43,7 +90,7 @@ pub fn Converter.new(record: Record) -> Converter {
     earliest: record.started,
     latest: record.started,
     last_alive: record.readings[0],
-    ending: record.ending,
+    ending: :running,
     survived: [],
   }
 
@@ -53,10 +100,8 @@ pub fn Converter.new(record: Record) -> Converter {
 
 // If the record starts after the one before it ended, the ages in between weren't watched.
 pub fn Converter.add(edit self, record: Record) {
-  claim @first_seen == old @first_seen
-  claim if succeeds {
-    @ending == record.ending and @last_alive == record.readings.last()
-  }
+  claim fails == (record.readings[0].age < old @last_alive.age)
+  claim if succeeds { @continues(old self, record) } else { self == old self }
 
   if record.readings[0].age < @last_alive.age { fail Overlap { pid: @pid } }
   @last_alive = record.readings[0]
@@ -81,6 +126,9 @@ fn between(earlier: Reading, later: Reading, completes: Bool) -> Stretch {
 }
 
 pub fn Converter.fate(self, kills: Kills) -> Fate {
+  claim (result is :completed)
+    == (@ending is :exited(_) and not kills.includes(@pid, @earliest, @latest))
+
   if kills.includes(@pid, @earliest, @latest) { return :killed }
   match @ending {
     :running => :left_running
@@ -89,9 +137,27 @@ pub fn Converter.fate(self, kills: Kills) -> Fate {
   }
 }
 
+// What `stretches` returns, for claims about many converters.
+pub spec fn Converter.life(self, kills: Kills) -> [Stretch] {
+  ended = @ending.reading() else return @survived
+  last = Stretch {
+    from: @last_alive.age,
+    to: ended.age,
+    completes: @ending is :exited(_) and not kills.includes(@pid, @earliest, @latest),
+    processor: ended.processor - @last_alive.processor,
+  }
+
+  @survived + [last]
+}
+
 // A converter counts up to the sample that found it gone or dead, whether it completed or was
 // killed. Any other counts only up to the last sample that found it alive.
 pub fn Converter.stretches(self, kills: Kills) -> List<Stretch> {
+  claim result == @life(kills)
+
+  // It counts at most once at any age.
+  claim is_disjoint(result)
+
   // It completes once if it was found to have gone and isn't listed, and otherwise never.
   claim result.count(stretch => stretch.completes)
     == if @ending is :exited(_) and not kills.includes(@pid, @earliest, @latest) { 1 } else { 0 }
