@@ -61,44 +61,158 @@ pub fn History.add(edit self, batch: Batch) {
   }
 }
 
-spec fn History.has_seen_alive(self, program: Text, size: SizeClass, age: Duration) -> Bool {
-  any _, known in @by_boot {
-    any _, converter in known {
-      converter.program == program
-        and size_class(converter.input_bytes) == size
-        and converter.last_alive.age >= age
+pub spec fn History.converters(self) -> [Converter] {
+  @by_boot.values().flat_map(known => known.values())
+}
+
+pub spec fn belongs(converter: Converter, program: Text, size: SizeClass) -> Bool {
+  converter.program == program and size_class(converter.input_bytes) == size
+}
+
+pub spec fn members(converters: [Converter], program: Text, size: SizeClass) -> [Converter] {
+  converters.filter(converter => belongs(converter, program, size))
+}
+
+// These are the counts, the stretches and the oldest age of just these converters.
+pub spec fn sums_up(
+  converters: [Converter],
+  kills: Kills,
+  counts: Counts,
+  stretches: [Stretch],
+  oldest_alive: Duration,
+) -> Bool {
+  stretches == converters.flat_map(converter => converter.life(kills))
+    and counts.completed == converters.count(converter => converter.fate(kills) is :completed)
+    and counts.killed == converters.count(converter => converter.fate(kills) is :killed)
+    and counts.left_running == converters.count(converter => converter.fate(kills) is :left_running)
+    and (every converter in converters { converter.last_alive.age <= oldest_alive })
+    and any converter in converters { converter.last_alive.age == oldest_alive }
+}
+
+type Gathering = Map<(Text, SizeClass), Gathered>
+
+spec fn has_gathered(gathered: Gathering, converters: [Converter], kills: Kills) -> Bool {
+  opaque
+  (every converter in converters {
+    gathered.has((converter.program, size_class(converter.input_bytes)))
+  })
+    and every key, group in gathered {
+      sums_up(
+        members(converters, key.0, key.1),
+        kills,
+        group.counts,
+        group.stretches,
+        group.oldest_alive,
+      )
     }
+}
+
+fn gather(
+  edit gathered: Gathering,
+  converter: Converter,
+  kills: Kills,
+  done: ProofOnly<List<Converter>>,
+) {
+  proved require has_gathered(gathered, done, kills)
+  claim has_gathered(gathered, done + [converter], kills)
+
+  key = (copy converter.program, size_class(converter.input_bytes))
+  spec others = members(done, key.0, key.1)
+  prove gathered.has(key) or others.is_empty()
+  prove members(done + [converter], key.0, key.1) == others + [converter]
+  prove every other, _ in gathered {
+    other == key or members(done + [converter], other.0, other.1) == members(done, other.0, other.1)
   }
+
+  gathered.get_or_insert(key, Gathered {}).add(converter, kills, proof_only(others))
+}
+
+fn Gathered.add(edit self, converter: Converter, kills: Kills, others: ProofOnly<List<Converter>>) {
+  proved require (others.is_empty() and self == Gathered {})
+    or sums_up(others, kills, @counts, @stretches, @oldest_alive)
+  claim sums_up(others + [converter], kills, @counts, @stretches, @oldest_alive)
+
+  match converter.fate(kills) {
+    :completed => @counts.completed += 1
+    :killed => @counts.killed += 1
+    :left_running => @counts.left_running += 1
+  }
+
+  @stretches.append(converter.stretches(kills))
+  @oldest_alive = max(@oldest_alive, converter.last_alive.age)
 }
 
 // Returns the groups in order of program, and then of size.
 pub fn History.groups(self, kills: Kills) -> List<Group> {
-  claim every group in result {
-    @has_seen_alive(group.program, group.size, group.oldest_alive)
+  // Each converter is in just one group.
+  claim every converter in @converters() {
+    result.count(group => belongs(converter, group.program, group.size)) == 1
   }
 
-  var gathered = Map<(Text, SizeClass), Gathered>()
+  // A group has all that was watched of its converters, and nothing else.
+  claim every group in result {
+    sums_up(
+      members(@converters(), group.program, group.size),
+      kills,
+      group.counts,
+      group.evidence.stretches,
+      group.oldest_alive,
+    )
+  }
+
+  var gathered = Gathering()
+  spec var done: [Converter] = []
   for _, known in @by_boot {
-    invariant every key, group in gathered { @has_seen_alive(key.0, key.1, group.oldest_alive) }
+    invariant has_gathered(gathered, done, kills)
+    invariant done
+      == @by_boot.values()[..@by_boot.size - _rest.size()].flat_map(each => each.values())
 
+    spec earlier = done
     for _, converter in known {
-      key = (copy converter.program, size_class(converter.input_bytes))
-      edit group = gathered.get_or_insert(key, Gathered {})
-      match converter.fate(kills) {
-        :completed => group.counts.completed += 1
-        :killed => group.counts.killed += 1
-        :left_running => group.counts.left_running += 1
-      }
+      invariant has_gathered(gathered, done, kills)
+      invariant done == earlier + known.values()[..known.size - _rest.size()]
 
-      group.stretches.append(converter.stretches(kills))
-      group.oldest_alive = max(group.oldest_alive, converter.last_alive.age)
+      gather(edit gathered, converter, kills, proof_only(done))
+      spec done = done + [converter]
     }
   }
 
   var groups = List<Group>()
+  spec all = gathered
+  prove has_gathered(all, @converters(), kills)
   for (program, size), group in take gathered {
+    invariant groups.size <= all.size
+    invariant every each in groups {
+      sums_up(
+        members(@converters(), each.program, each.size),
+        kills,
+        each.counts,
+        each.evidence.stretches,
+        each.oldest_alive,
+      )
+    }
+
+    invariant every i, each in groups { (each.program, each.size) == all.key_at(i) }
+
     Gathered { counts, stretches, oldest_alive } = take group
     groups.push(Group { program, size, counts, evidence: Evidence.new(stretches), oldest_alive })
+  }
+
+  prove groups.size == all.size
+  prove every converter in @converters() {
+    groups.count(group => belongs(converter, group.program, group.size)) == 1
+  } by {
+    spec key = (converter.program, size_class(converter.input_bytes))
+    prove all.has(key)
+    if all.position(key) is some(at) {
+      prove every i, each in groups { belongs(converter, each.program, each.size) == (i == at) }
+      count_differs_at(
+        groups,
+        at,
+        group => belongs(converter, group.program, group.size),
+        _ => false,
+      )
+    }
   }
 
   groups.sort_by(group => (group.program[..], Int(group.size)))
