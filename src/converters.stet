@@ -50,37 +50,34 @@ pub spec fn survived_in(record: Record) -> [Stretch] {
   })
 }
 
-// The converter has what this record says, and nothing else.
-pub spec fn Converter.starts_with(self, record: Record) -> Bool {
-  @program == record.program
-    and @input_bytes == record.input_bytes
-    and @pid == record.process.pid
-    and @first_seen == record.readings.first()?.age
-    and @survived == survived_in(record)
-    and @ends_with(record)
+// `after` has what `before` had and what these records say, and nothing else.
+pub spec fn takes_in(before: Converter?, records: [Record], after: Converter?) -> Bool {
+  first = records.first() else return after == before
+  last = records[records.size - 1]
+  converter = after else return false
+  identity = if before is some(known) {
+    (known.program, known.input_bytes, known.pid, known.first_seen)
+  } else {
+    (first.program, first.input_bytes, first.process.pid, first.readings[0].age)
+  }
+
+  (converter.program, converter.input_bytes, converter.pid, converter.first_seen) == identity
+    and converter.survived
+      == (before?.survived else []) + records.flat_map(record => survived_in(record))
+    and converter.ending == last.ending
+    and converter.last_alive == last.readings.last()
+    and (if before is some(known) { converter.spans(known.earliest, known.latest) } else { true })
+    and every record in records {
+      converter.spans(record.started, record.started + record.last_age())
+    }
 }
 
-// The converter has what it had before and what this record says, and nothing else.
-pub spec fn Converter.continues(self, before: Converter, record: Record) -> Bool {
-  @program == before.program
-    and @input_bytes == before.input_bytes
-    and @pid == before.pid
-    and @first_seen == before.first_seen
-    and @earliest <= before.earliest
-    and before.latest <= @latest
-    and @survived == before.survived + survived_in(record)
-    and @ends_with(record)
-}
-
-spec fn Converter.ends_with(self, record: Record) -> Bool {
-  @ending == record.ending
-    and @last_alive == record.readings.last()
-    and @earliest <= record.started
-    and record.started + (record.ending.reading()?.age else @last_alive.age) <= @latest
+spec fn Converter.spans(self, from: Moment, to: Moment) -> Bool {
+  @earliest <= from and to <= @latest
 }
 
 pub fn Converter.new(record: Record) -> Converter {
-  claim result.starts_with(record)
+  claim takes_in(none, [record], result)
 
   var converter = Converter {
     program: record.program,
@@ -101,11 +98,13 @@ pub fn Converter.new(record: Record) -> Converter {
 // If the record starts after the one before it ended, the ages in between weren't watched.
 pub fn Converter.add(edit self, record: Record) {
   claim fails == (record.readings[0].age < old @last_alive.age)
-  claim if succeeds { @continues(old self, record) } else { self == old self }
+  claim if succeeds { takes_in(old self, [record], self) } else { self == old self }
 
   if record.readings[0].age < @last_alive.age { fail Overlap { pid: @pid } }
   @last_alive = record.readings[0]
-  for reading in record.readings[1..] {
+  for at, reading in record.readings[1..] {
+    invariant @survived == old @survived + survived_in(record)[..at]
+
     @survived.push(between(@last_alive, reading, completes: false))
     @last_alive = reading
   }
@@ -199,4 +198,16 @@ pub proof fn listing_keeps_the_watch(converter: Converter, kills: Kills, other_k
       and one[i].to == other[i].to
       and one[i].processor == other[i].processor
   }
+}
+
+// Taking in records one at a time comes to the same as taking them in together.
+pub proof fn takes_in_one_more(
+  before: Converter?,
+  records: [Record],
+  middle: Converter?,
+  record: Record,
+  after: Converter?,
+) {
+  require takes_in(before, records, middle), takes_in(middle, [record], after)
+  claim takes_in(before, records + [record], after)
 }

@@ -42,6 +42,11 @@ pub data Record {
   ending: Ending,
 } where is_in_order(readings, ending), "has readings that are missing or out of order"
 
+// The age at which the converter was found ended, or else was last seen alive.
+pub spec fn Record.last_age(self) -> Duration {
+  @ending.reading()?.age else @readings.last()?.age else 0s
+}
+
 fn is_in_order(readings: [Reading], ending: Ending) -> Bool {
   last = readings.last() else return false
   if ending.reading() is some(ended) and not last.precedes(ended) { return false }

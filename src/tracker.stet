@@ -32,19 +32,14 @@ pub type Tracker {
   }
 
   claim every record in @closed {
-    @previous is some(latest) and last_age(record) <= latest - start_of(record.process)
+    @previous is some(latest) and record.last_age() <= latest - start_of(record.process)
   }
-
-// The age at which the record's converter was found ended, or else was last seen alive.
-spec fn last_age(record: Record) -> Duration {
-  record.ending.reading()?.age else record.readings.last()?.age else 0s
-}
 
 spec fn has_record(records: [Record], converter: Followed, until: Duration) -> Bool {
   any record in records {
     record.process == converter.key
       and record.readings == converter.readings
-      and last_age(record) == until - start_of(converter.key)
+      and record.last_age() == until - start_of(converter.key)
   }
 }
 
@@ -198,7 +193,7 @@ pub fn Tracker.take_records(edit self) -> List<Record> {
   }
 
   claim every record in result {
-    @previous is some(latest) and last_age(record) <= latest - start_of(record.process)
+    @previous is some(latest) and record.last_age() <= latest - start_of(record.process)
   }
 
   // If it carries on, it leaves no gap and covers no age twice.
@@ -255,7 +250,7 @@ fn Followed.follow(edit self, snapshot: Snapshot, by_workers: Duration) -> Recor
       and if snapshot.unreadable.has(@key.pid) {
         record.ending is :running
       } else {
-        last_age(record) == snapshot.time - start_of(@key)
+        record.last_age() == snapshot.time - start_of(@key)
       }
   }
 
