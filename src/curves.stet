@@ -145,7 +145,7 @@ pub fn chance_of_completing(evidence: Evidence, age: Duration, soon: Duration) -
 }
 
 // The two differ only in that some completions are missing from `listed`.
-spec fn has_fewer_completions(listed: [Stretch], unlisted: [Stretch]) -> Bool {
+pub spec fn has_fewer_completions(listed: [Stretch], unlisted: [Stretch]) -> Bool {
   listed.size == unlisted.size and every i, stretch in listed {
     stretch.from == unlisted[i].from
       and stretch.to == unlisted[i].to

@@ -1,6 +1,9 @@
 // Gathers a log's converters into groups, by program and input size.
 
+part listing
+
 import ./converters { Converter, takes_in }
+import ./curves { chance_of_completing }
 import ./evidence { Evidence, Stretch }
 import ./kills { Kill, Kills }
 import ./records { Batch, ProcessKey }

@@ -22,6 +22,10 @@ pub fn Kills.of(kills: [Kill]) -> Kills {
     result.by_pid.get(kill.pid) is some(listed) and listed.has(kill)
   }
 
+  claim every pid, listed in result.by_pid {
+    every kill in listed { kill.pid == pid and kills.has(kill) }
+  }
+
   var by_pid = Map<Pid, List<Kill>>()
   for kill in kills { by_pid.get_or_insert(kill.pid, []).push(kill) }
   Kills { by_pid }
