@@ -1,5 +1,7 @@
 // Kaplan-Meier survival curves, allowing for converters that were first seen late or left running.
 
+part product_limit
+
 import ./evidence { Evidence, Stretch }
 
 // A probability, in whole parts of `certain`, so that no float's rounding can make a curve rise.
@@ -28,9 +30,44 @@ pub spec fn is_watched(stretches: [Stretch], age: Duration) -> Bool {
   any stretch in stretches { stretch.from < age and age <= stretch.to }
 }
 
-pub spec fn has_no_gap(stretches: [Stretch], curve: Curve) -> Bool {
+pub spec fn is_unbroken(stretches: [Stretch], from: Duration, to: Duration) -> Bool {
   every age: Duration {
-    if curve.start < age <= curve.end() { is_watched(stretches, age) }
+    if from < age <= to { is_watched(stretches, age) }
+  }
+}
+
+pub spec fn has_no_gap(stretches: [Stretch], curve: Curve) -> Bool {
+  is_unbroken(stretches, curve.start, curve.end())
+}
+
+pub spec fn completions_in(stretches: [Stretch], from: Duration, to: Duration) -> Int {
+  stretches.count(stretch => stretch.completes and from < stretch.to and stretch.to <= to)
+}
+
+// The Kaplan-Meier estimate of getting from one age to another, taken a microsecond at a time. At
+// each age it keeps the share of the watched converters that didn't complete there. It's unknown
+// from the first age at which none was watched, unless it has already fallen to 0.
+pub spec fn estimate(stretches: [Stretch], start: Duration, age: Duration) -> Int? {
+  decreases age.micros() - start.micros()
+
+  if age <= start { return certain }
+  before = try estimate(stretches, start, age - 1us)
+  watched = stretches.count(stretch => stretch.from < age and age <= stretch.to)
+  completed = stretches.count(stretch => stretch.completes and stretch.to == age)
+  if watched > 0 {
+    before * (watched - completed) / watched
+  } else if before == 0 {
+    0
+  } else {
+    none
+  }
+}
+
+pub spec fn is_estimate(stretches: [Stretch], curve: Curve) -> Bool {
+  every age: Duration {
+    if curve.start <= age <= curve.end() {
+      curve.running_at(age) is some(running) and estimate(stretches, curve.start, age) == running
+    }
   }
 }
 
@@ -58,6 +95,7 @@ spec fn follows_changes(
 pub fn Curve.from_age(evidence: Evidence, start: Duration, until: Duration = forever) -> Curve {
   claim result.start == start
   claim has_no_gap(evidence.stretches, result)
+  claim is_estimate(evidence.stretches, result)
 
   // It steps over no completion.
   claim every stretch in evidence.stretches {
@@ -96,7 +134,9 @@ pub fn Curve.from_age(evidence: Evidence, start: Duration, until: Duration = for
     reached = age
   }
 
-  Curve { start, steps }
+  curve = Curve { start, steps }
+  proof curve_is_estimate(evidence, curve, until)
+  curve
 }
 
 // Gaps in the evidence split it into several curves, which can't be joined. This returns the one
@@ -141,7 +181,32 @@ pub proof fn never_rises(curve: Curve, younger: Duration, older: Duration) {
 // Returns the chance that a converter of this age completes within `soon`, or none if the evidence
 // doesn't cover that time. Younger ages play no part, so gaps among them don't matter.
 pub fn chance_of_completing(evidence: Evidence, age: Duration, soon: Duration) -> Chance? {
-  certain - try Curve.from_age(evidence, age, until: age + soon).running_at(age + soon)
+  // It's what the estimate of still running falls by, and is unknown just when that is.
+  claim if soon >= 0s {
+    match estimate(evidence.stretches, age, age + soon) {
+      some(running) => result is some(chance) and chance == certain - running
+      none => result is none
+    }
+  }
+
+  curve = Curve.from_age(evidence, age, until: age + soon)
+  proof if curve.end() < age + soon { past_a_gap(evidence.stretches, age, curve.end(), age + soon) }
+  certain - try curve.running_at(age + soon)
+}
+
+// A chance is known if some converter was watched at every age in between, and otherwise it's
+// unknown or certain. It's above 0 just when some converter was seen to complete in that time.
+pub proof fn chance_needs_evidence(evidence: Evidence, age: Duration, soon: Duration) {
+  require soon >= 0s
+
+  spec is_covered = is_unbroken(evidence.stretches, age, age + soon)
+  claim match chance_of_completing(evidence, age, soon) {
+    some(chance) => (is_covered or chance == certain)
+      and (chance > 0) == (completions_in(evidence.stretches, age, age + soon) > 0)
+    none => not is_covered
+  }
+
+  estimate_needs_evidence(evidence.stretches, age, age + soon)
 }
 
 // The two differ only in that some completions are missing from `listed`.
