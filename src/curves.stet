@@ -8,6 +8,9 @@ import ./evidence { Evidence, Stretch }
 pub type Chance = Int where 0 <= it <= certain
 pub const certain = 1_000_000_000_000_000
 
+// The longest Duration. `forever` is only 31 years, and a log can hold a greater age than that.
+pub const greatest_age = (1 << 60) * 1us
+
 // One step of a curve, which covers the ages since the step before it.
 pub data Step {
   age: Duration,
@@ -92,10 +95,16 @@ spec fn follows_changes(
 }
 
 // To save time, the curve stops early at the first step that reaches `until`.
-pub fn Curve.from_age(evidence: Evidence, start: Duration, until: Duration = forever) -> Curve {
+pub fn Curve.from_age(
+  evidence: Evidence,
+  start: Duration,
+  until: Duration = greatest_age,
+) -> Curve {
   claim result.start == start
   claim has_no_gap(evidence.stretches, result)
   claim is_estimate(evidence.stretches, result)
+  claim result.steps.sum(step => step.completed)
+    == completions_in(evidence.stretches, start, result.end())
 
   // It steps over no completion.
   claim every stretch in evidence.stretches {
@@ -120,14 +129,19 @@ pub fn Curve.from_age(evidence: Evidence, start: Duration, until: Duration = for
 
   var steps = List<Step>(), reached = start, running: Chance = certain
   while reached < until and evidence.next_change(reached) is some(age) {
+    decreases greatest_age.micros() - reached.micros()
     invariant reached == (steps.last()?.age else start) and start <= reached
     invariant running == (steps.last()?.running else certain)
+    invariant steps.sum(step => step.completed)
+      == completions_in(evidence.stretches, start, reached)
 
     watched = evidence.watched_at(age)
     if watched == 0 { break }
     prove is_watched(evidence.stretches, age)
 
     completed = evidence.completed_at(age)
+    prove completions_in(evidence.stretches, start, age)
+      == completions_in(evidence.stretches, start, reached) + completed
     running =
       running.mul_div(watched - completed, watched, :floor) else panic("a share of a chance fits")
     steps.push(Step { age, watched, completed, running })
@@ -139,18 +153,91 @@ pub fn Curve.from_age(evidence: Evidence, start: Duration, until: Duration = for
   curve
 }
 
+// The curve is the estimate for a whole run of watched ages, from one gap to the next.
+pub spec fn is_whole_curve(stretches: [Stretch], curve: Curve) -> Bool {
+  curve.start < curve.end()
+    and has_no_gap(stretches, curve)
+    and is_estimate(stretches, curve)
+    and curve.steps.sum(step => step.completed)
+      == completions_in(stretches, curve.start, curve.end())
+    and every stretch in stretches {
+      (stretch.to < curve.start or curve.start <= stretch.from)
+        and (stretch.to <= curve.end() or curve.end() < stretch.from)
+    }
+}
+
+pub spec fn completions_on(stretches: [Stretch], curve: Curve?) -> Int {
+  if curve is some(known) { completions_in(stretches, known.start, known.end()) } else { 0 }
+}
+
+// No unbroken run of watched ages up to `until` has more completions than this.
+pub spec fn has_most_completions(stretches: [Stretch], most: Int, until: Duration) -> Bool {
+  every from: Duration {
+    every to: Duration {
+      if to <= until and is_unbroken(stretches, from, to) {
+        completions_in(stretches, from, to) <= most
+      }
+    }
+  }
+}
+
 // Gaps in the evidence split it into several curves, which can't be joined. This returns the one
 // with the most completions, or the youngest of those that tie. It's none if there's no evidence.
 pub fn Curve.best(evidence: Evidence) -> Curve? {
-  claim if result is some(curve) { has_no_gap(evidence.stretches, curve) }
+  claim terminates
+  claim (result is none) == evidence.stretches.is_empty()
+  claim if result is some(curve) {
+    is_whole_curve(evidence.stretches, curve)
+      and has_most_completions(
+        evidence.stretches,
+        completions_on(evidence.stretches, curve),
+        greatest_age,
+      )
+  }
 
   var best: Curve? = none, reached = 0s
   while evidence.first_start_from(reached) is some(start) {
+    decreases greatest_age.micros() - reached.micros()
+    invariant is_between_curves(evidence.stretches, reached)
+    invariant if best is some(earlier) {
+      is_whole_curve(evidence.stretches, earlier) and not evidence.stretches.is_empty()
+    } else {
+      reached == 0s
+    }
+
+    invariant has_most_completions(
+      evidence.stretches,
+      completions_on(evidence.stretches, best),
+      reached,
+    )
+
     curve = Curve.from_age(evidence, start)
+    prove evidence.next_change(start) is some(next) and evidence.watched_at(next) > 0
+    prove start < curve.end()
+    prove every stretch in evidence.stretches { stretch.to < start or start <= stretch.from }
+    prove every stretch in evidence.stretches {
+      stretch.to <= curve.end() or curve.end() < stretch.from
+    }
+
+    prove is_whole_curve(evidence.stretches, curve)
+    proof most_completions_so_far(
+      evidence.stretches,
+      completions_on(evidence.stretches, best),
+      reached,
+      start,
+      curve.end(),
+    )
     reached = curve.end()
     if best is some(earlier) and earlier.completions() >= curve.completions() { continue }
     best = curve
   }
+
+  prove every stretch in evidence.stretches { stretch.to <= reached }
+  proof most_completions_of_all(
+    evidence.stretches,
+    completions_on(evidence.stretches, best),
+    reached,
+  )
 
   best
 }

@@ -28,6 +28,11 @@ test "a curve stops at a gap, and the best one has the most completions" {
   expect Curve.best(Evidence.new([])) is none
 }
 
+test "no age is too great for a curve" {
+  curve = Curve.best(Evidence.new(completed(1, forever + 1s, from: forever)))
+  expect curve?.start == forever and curve?.end() == forever + 1s
+}
+
 test "the chance of completing soon needs evidence for all of that time" {
   evidence = Evidence.new(completed(1, 70m, from: 1h) + left_running(3, 2h, from: 1h))
   expect thousandths(chance_of_completing(evidence, 1h, 10m)) == 250

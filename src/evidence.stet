@@ -93,5 +93,13 @@ pub fn Evidence.next_change(self, age: Duration) -> Duration? {
 
 // Returns the first age, from this one on, at which a stretch starts.
 pub fn Evidence.first_start_from(self, age: Duration) -> Duration? {
+  claim if result is some(first) {
+    first >= age and any stretch in @stretches { stretch.from == first }
+  }
+
+  claim every stretch in @stretches {
+    stretch.from < age or (result is some(first) and first <= stretch.from)
+  }
+
   @starts.get(count_below(@starts, age))
 }

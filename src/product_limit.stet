@@ -94,3 +94,58 @@ proof fn estimate_needs_evidence(stretches: [Stretch], start: Duration, age: Dur
       == completions_in(stretches, start, age - 1us) + completed
   }
 }
+
+// Nothing is watched just above this age, unless it's 0.
+spec fn is_between_curves(stretches: [Stretch], age: Duration) -> Bool {
+  age == 0s or every stretch in stretches { stretch.to <= age or age < stretch.from }
+}
+
+// A run of watched ages can't cross the gap below `start`.
+proof fn most_completions_so_far(
+  stretches: [Stretch],
+  most: Int,
+  reached: Duration,
+  start: Duration,
+  end: Duration,
+) {
+  require reached <= start < end, most >= 0
+  require every stretch in stretches { stretch.to <= reached or start <= stretch.from }
+  require every stretch in stretches { stretch.to < start or start <= stretch.from }
+  require has_most_completions(stretches, most, reached)
+  claim has_most_completions(stretches, max(most, completions_in(stretches, start, end)), end)
+
+  prove every from: Duration {
+    every to: Duration {
+      if to <= end and is_unbroken(stretches, from, to) {
+        completions_in(stretches, from, to) <= max(most, completions_in(stretches, start, end))
+      }
+    }
+  } by {
+    prove not is_watched(stretches, start)
+    if to <= end and is_unbroken(stretches, from, to) {
+      if from >= start {
+        prove completions_in(stretches, from, to) <= completions_in(stretches, start, end)
+      } else {
+        prove to < start
+        prove completions_in(stretches, from, to)
+          == completions_in(stretches, from, min(to, reached))
+        prove is_unbroken(stretches, from, min(to, reached))
+      }
+    }
+  }
+}
+
+proof fn most_completions_of_all(stretches: [Stretch], most: Int, reached: Duration) {
+  require every stretch in stretches { stretch.to <= reached }
+  require has_most_completions(stretches, most, reached)
+  claim has_most_completions(stretches, most, greatest_age)
+
+  prove every from: Duration {
+    every to: Duration {
+      if is_unbroken(stretches, from, to) { completions_in(stretches, from, to) <= most }
+    }
+  } by {
+    prove completions_in(stretches, from, to) == completions_in(stretches, from, min(to, reached))
+    prove if is_unbroken(stretches, from, to) { is_unbroken(stretches, from, min(to, reached)) }
+  }
+}
