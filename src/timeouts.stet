@@ -1,7 +1,7 @@
 // Compares timeouts, and recommends one.
 
 import ./curves { Chance, Curve, certain }
-import ./evidence { Evidence }
+import ./evidence { Evidence, Stretch }
 import ./processor_time { Usage }
 
 // The timeouts that are compared, which are ones that a person would put in a setting.
@@ -50,6 +50,8 @@ pub data Comparison {
 }
 
 pub fn compare(evidence: Evidence, curve: Curve) -> List<Comparison> {
+  claim result.map(comparison => comparison.timeout)
+    == round_ages.filter(age => curve.start < age and age < curve.end())
   claim every comparison in result {
     curve.start < comparison.timeout < curve.end()
       and curve.running_at(comparison.timeout) == comparison.stopped
@@ -89,6 +91,49 @@ pub type Reason = too_few_completions | loses_too_many | saves_too_little
 
 pub data Analysis { curve: Curve, comparisons: List<Comparison>, advice: Advice }
 
+// The rules that README.md gives, for the claims. They spell out its numbers, so that a slip in a
+// constant is caught too.
+spec fn may_call_stuck(
+  stretches: [Stretch],
+  curve: Curve,
+  policy: Policy,
+  timeout: Duration,
+) -> Bool {
+  twice = timeout + timeout
+  curve.unfinished() <= policy.max_stuck
+    and twice <= curve.end()
+    and stretches.count(stretch => stretch.from < twice and twice <= stretch.to) >= 5
+    and every stretch in stretches { stretch.to <= curve.end() or not stretch.completes }
+}
+
+spec fn is_safe(
+  stretches: [Stretch],
+  oldest_alive: Duration,
+  curve: Curve,
+  policy: Policy,
+  timeout: Duration,
+) -> Bool {
+  running = curve.running_at(timeout) else return false
+  stuck = if may_call_stuck(stretches, curve, policy, timeout) { curve.unfinished() } else { 0 }
+  timeout < oldest_alive and running - stuck <= policy.max_loss
+}
+
+spec fn is_worthwhile(comparison: Comparison) -> Bool {
+  comparison.saved_share >= F64(comparison.lost) / F64(certain)
+}
+
+// `safe` has the comparisons whose timeouts are safe.
+spec fn is_right(advice: Advice, completions: Int, safe: [Comparison]) -> Bool {
+  if completions < 20 { return advice is :no_timeout(:too_few_completions) }
+  if safe.is_empty() { return advice is :no_timeout(:loses_too_many) }
+  if not safe.any(each => is_worthwhile(each)) { return advice is :no_timeout(:saves_too_little) }
+
+  advice is :give_up(chosen)
+    and (any each in safe { identical(each, chosen) })
+    and is_worthwhile(chosen)
+    and every each in safe { chosen.timeout <= each.timeout or not is_worthwhile(each) }
+}
+
 // Recommends the shortest timeout that keeps to the policy and is worth having.
 fn advise(
   evidence: Evidence,
@@ -97,6 +142,23 @@ fn advise(
   comparisons: [Comparison],
   policy: Policy,
 ) -> Advice {
+  proved require every comparison in comparisons {
+    curve.running_at(comparison.timeout) == comparison.stopped
+      and comparison.lost == comparison.stopped - curve.unfinished()
+  }
+
+  proved require every j in 0..comparisons.size {
+    every i in 0..j { comparisons[i].timeout < comparisons[j].timeout }
+  }
+
+  claim is_right(
+    result,
+    curve.steps.sum(step => step.completed),
+    comparisons.filter(
+      each => is_safe(evidence.stretches, oldest_alive, curve, policy, each.timeout)
+    ),
+  )
+
   if curve.completions() < min_completions { return :no_timeout(:too_few_completions) }
 
   safe = comparisons.filter(comparison => {
@@ -121,6 +183,32 @@ fn advise(
 // `oldest_alive` is the greatest age at which a converter was seen alive. Returns none if there's
 // no evidence at all.
 pub fn analyze(evidence: Evidence, oldest_alive: Duration, policy: Policy) -> Analysis? {
+  claim (result is none) == evidence.stretches.is_empty()
+
+  // The curve is the estimate for the run of watched ages that has the most completions, and every
+  // round timeout inside it is compared.
+  claim if result is some(analysis) {
+    curve = analysis.curve
+    completions = curves.completions_on(evidence.stretches, curve)
+    curves.is_whole_curve(evidence.stretches, curve)
+      and curves.has_most_completions(evidence.stretches, completions, curves.greatest_age)
+      and analysis.comparisons.map(each => each.timeout)
+        == round_ages.filter(age => curve.start < age and age < curve.end())
+      and every each in analysis.comparisons {
+        curve.running_at(each.timeout) == each.stopped
+          and each.lost == each.stopped - curve.unfinished()
+      }
+  }
+
+  // Given 20 completions, it recommends the shortest of those that's safe and worthwhile. If
+  // there's none, it gives the true reason.
+  claim if result is some(analysis) {
+    safe = analysis.comparisons.filter(
+      each => is_safe(evidence.stretches, oldest_alive, analysis.curve, policy, each.timeout)
+    )
+    is_right(analysis.advice, curves.completions_on(evidence.stretches, analysis.curve), safe)
+  }
+
   // Some converter was seen to outlive the timeout.
   claim if result is some(analysis) and analysis.advice is :give_up(chosen) {
     chosen.timeout < oldest_alive
