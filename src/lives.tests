@@ -17,6 +17,10 @@ data Life { first_seen: Seconds, seen_for: Seconds, delay: Seconds, end: End, is
 fn Life.last_alive(self) -> Int { @first_seen + @seen_for }
 fn Life.found_ended(self) -> Int { @last_alive() + @delay + 1 }
 
+fn Life.completion(self) -> Int? {
+  if @end is :exited and not @is_listed { @found_ended() } else { none }
+}
+
 fn Life.is_watched_at(self, age: Int) -> Bool {
   @first_seen < age <= match @end {
     :exited | :signaled => @found_ended()
@@ -94,15 +98,22 @@ test "listing a converter changes no count of the watched, and raises no chance 
 type FewLives = List<Life> where it.size <= 8
 
 // Twenty more complete at 3s, so 5s and 10s keep within the allowed loss, and nothing shorter does.
+// The exception is a curve that's at 0 by then, though some converter completed later.
 test "a timeout is safe just when the curve covers it and some converter was seen to outlive it" (
   lives: FewLives,
 ) {
   quick = Life { first_seen: 0, seen_for: 2, delay: 0, end: :exited, is_listed: false }
-  group = group_of(List.filled(20, quick) + lives) else panic("no group")
+  all = List.filled(20, quick) + lives
+  group = group_of(all) else panic("no group")
   text = report.describe(group, Policy { max_loss: certain / 2, max_stuck: 0 }, 1m)
 
   safe = [5, 10].filter(timeout => {
+    is_at_zero = any age in 3..=timeout {
+      all.all(life => not life.is_watched_at(age) or life.completion() == age)
+    }
+
     lives.any(life => life.last_alive() > timeout)
+      and not (is_at_zero and lives.any(life => (life.completion() else 0) > timeout))
       and every age in 4..=timeout + 1 { lives.any(life => life.is_watched_at(age)) }
   })
 

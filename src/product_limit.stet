@@ -149,3 +149,30 @@ proof fn most_completions_of_all(stretches: [Stretch], most: Int, reached: Durat
     prove if is_unbroken(stretches, from, to) { is_unbroken(stretches, from, min(to, reached)) }
   }
 }
+
+// Until the estimate is 0, every completion lowers it.
+pub proof fn falls_at_completions(
+  stretches: [Stretch],
+  start: Duration,
+  from: Duration,
+  to: Duration,
+) {
+  require start <= from <= to
+  claim if estimate(stretches, start, from) is some(before)
+      and estimate(stretches, start, to) is some(after) {
+    0 <= after <= before
+      and (after < before or before == 0 or completions_in(stretches, from, to) == 0)
+  }
+
+  decreases to.micros() - from.micros()
+
+  estimate_needs_evidence(stretches, start, to)
+  if to > from {
+    falls_at_completions(stretches, start, from, to - 1us)
+    spec watched = stretches.count(stretch => stretch.from < to and to <= stretch.to)
+    spec completed = stretches.count(stretch => stretch.completes and stretch.to == to)
+    prove completed <= watched
+    prove completions_in(stretches, from, to)
+      == completions_in(stretches, from, to - 1us) + completed
+  }
+}

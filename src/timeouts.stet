@@ -83,7 +83,11 @@ fn are_stuck(evidence: Evidence, curve: Curve, policy: Policy, timeout: Duration
   curve.unfinished() <= policy.max_stuck
     and timeout * 2 <= curve.end()
     and evidence.watched_at(timeout * 2) >= min_stuck
-    and not evidence.stretches.any(stretch => stretch.completes and stretch.to > curve.end())
+    and not completes_after(evidence, curve.end())
+}
+
+fn completes_after(evidence: Evidence, age: Duration) -> Bool {
+  evidence.stretches.any(stretch => stretch.completes and stretch.to > age)
 }
 
 pub type Advice = give_up(Comparison) | no_timeout(Reason)
@@ -115,7 +119,10 @@ spec fn is_safe(
 ) -> Bool {
   running = curve.running_at(timeout) else return false
   stuck = if may_call_stuck(stretches, curve, policy, timeout) { curve.unfinished() } else { 0 }
-  timeout < oldest_alive and running - stuck <= policy.max_loss
+  timeout < oldest_alive
+    and running - stuck <= policy.max_loss
+    and (running > 0
+      or every stretch in stretches { stretch.to <= timeout or not stretch.completes })
 }
 
 spec fn is_worthwhile(comparison: Comparison) -> Bool {
@@ -166,10 +173,20 @@ fn advise(
     // have ended before the timeout.
     if comparison.timeout >= oldest_alive { return false }
 
+    // A curve goes on at 0 if others were first seen at the very age at which all that were watched
+    // completed. It gives those no weight, so it can't say how many of them would be lost.
+    if comparison.stopped == 0 and completes_after(evidence, comparison.timeout) { return false }
+
     is_stuck = are_stuck(evidence, curve, policy, comparison.timeout)
     (if is_stuck { comparison.lost } else { comparison.stopped }) <= policy.max_loss
   })
 
+  prove identical(
+    safe,
+    comparisons.filter(
+      each => is_safe(evidence.stretches, oldest_alive, curve, policy, each.timeout)
+    ),
+  )
   if safe.is_empty() { return :no_timeout(:loses_too_many) }
 
   // Turning away documents at random would save the same share of time as it loses of completions.
@@ -229,8 +246,21 @@ pub fn analyze(evidence: Evidence, oldest_alive: Duration, policy: Policy) -> An
       and running <= policy.max_loss + policy.max_stuck
   }
 
+  // If it's said to lose nothing, no converter was seen to complete between it and the curve's end.
+  claim if result is some(analysis) and analysis.advice is :give_up(chosen) and chosen.lost == 0 {
+    curves.completions_in(evidence.stretches, chosen.timeout, analysis.curve.end()) == 0
+  }
+
   curve = try Curve.best(evidence)
   comparisons = compare(evidence, curve)
   advice = advise(evidence, oldest_alive, curve, comparisons, policy)
+  proof if advice is :give_up(chosen) {
+    prove curves.estimate(evidence.stretches, curve.start, chosen.timeout) == chosen.stopped
+    prove curve.running_at(curve.end()) == curve.unfinished()
+    prove curves.estimate(evidence.stretches, curve.start, curve.end()) == curve.unfinished()
+    prove is_safe(evidence.stretches, oldest_alive, curve, policy, chosen.timeout)
+    curves.falls_at_completions(evidence.stretches, curve.start, chosen.timeout, curve.end())
+  }
+
   Analysis { curve, comparisons, advice }
 }

@@ -61,6 +61,12 @@ test "recommends nothing beyond the last age that was watched" {
   expect advice_for(completed(500, 45s) + left_running(9, 3h, from: 2h)) == "loses_too_many"
 }
 
+test "a curve that falls to 0 just as others are first seen doesn't make them free to lose" {
+  stretches = completed(1, 1.5s, from: 500ms) + completed(30, 45s, from: 1.5s)
+  expect advice_for(stretches) == "loses_too_many"
+  expect advice_for(stretches + left_running(1, 3h, from: 1.5s)) == "60s"
+}
+
 test "a timeout has to save a larger share than it loses" {
   expect advice_for(completed(199, 55s) + completed(1, 61s)) == "saves_too_little"
 }
