@@ -1,11 +1,12 @@
 #!/usr/bin/env python3
-"""Reports on a long log whose true lifetimes are known, and compares the estimates with them.
+"""Reports on long logs whose true lifetimes are known, and compares the estimates with them.
 
 The observer is only there for one hour in two, so many converters are first seen late or are left
 running. An argument sets the number of converters.
 """
 
 import collections
+import datetime
 import json
 import math
 import os
@@ -17,16 +18,20 @@ import sys
 PROGRAM = os.environ["PROGRAM"]
 COUNT = int(sys.argv[1]) if len(sys.argv) > 1 else 200_000
 HUNG_SHARE, HUNG_SECONDS, MEAN_SECONDS = 0.02, 2 * 3600, 40
+AGES = {"10s": 10, "20s": 20, "30s": 30, "1m": 60, "2m": 120, "5m": 300, "1h": 3600}
+BOOT = datetime.datetime(2027, 1, 8, 12, tzinfo=datetime.timezone.utc)
 random.seed(1)
 
+# Its times are in seconds since boot. The ending is the log's word for how it was found.
+Converter = collections.namedtuple("Converter", "pid start end ending")
 
-def true_running(age):
-    return HUNG_SHARE + (1 - HUNG_SHARE) * math.exp(-age / MEAN_SECONDS)
+
+def start_of(number):
+    return round(number * 13 + random.random(), 2)
 
 
-def true_processor_after(age):
-    working = (1 - HUNG_SHARE) * MEAN_SECONDS * math.exp(-age / MEAN_SECONDS)
-    return working + HUNG_SHARE * (HUNG_SECONDS - age)
+def clock(seconds):
+    return (BOOT + datetime.timedelta(seconds=seconds)).isoformat()
 
 
 def reading(age):
@@ -34,48 +39,112 @@ def reading(age):
 
 
 # Each batch has a minute, in which there's a sample every second.
-batches = collections.defaultdict(list)
-kills = ["pid"]
-for pid in range(1, COUNT + 1):
-    start = round(pid * 13 + random.random(), 2)
-    is_hung = random.random() < HUNG_SHARE
-    end = start + (HUNG_SECONDS if is_hung else random.expovariate(1 / MEAN_SECONDS))
-    if is_hung:
-        kills.append(str(pid))
-    for minute in range(int(start // 60), int(end // 60) + 1):
-        first, last = max(minute * 60, math.ceil(start)), min(minute * 60 + 60, math.floor(end))
-        if minute // 60 % 2 == 1 or first > last:
-            continue
-        batches[minute].append({
-            "process": {"pid": pid, "start_ticks": round(start * 100)},
-            "started": "2027-01-08T12:00:00Z",
-            "program": "ocr",
-            "input_bytes": 2_000_000,
-            "readings": [reading(second - start) for second in sorted({first, last})],
-            "ending": "running" if last == minute * 60 + 60 else {"exited": reading(last + 1 - start)},
-        })
+def write_files(converters, kills):
+    batches = collections.defaultdict(list)
+    for pid, start, end, ending in converters:
+        for minute in range(int(start // 60), int(end // 60) + 1):
+            first, last = max(minute * 60, math.ceil(start)), min(minute * 60 + 60, math.floor(end))
+            if minute // 60 % 2 == 1 or first > last:
+                continue
+            runs_on = last == minute * 60 + 60
+            batches[minute].append({
+                "process": {"pid": pid, "start_ticks": round(start * 100)},
+                "started": clock(start),
+                "program": "ocr",
+                "input_bytes": 2_000_000,
+                "readings": [reading(second - start) for second in sorted({first, last})],
+                "ending": "running" if runs_on else {ending: reading(last + 1 - start)},
+            })
 
-with open("log", "w") as log:
-    log.write("too-long log 1\n")
-    for minute in sorted(batches):
-        log.write(json.dumps({"boot": "b", "records": batches[minute]}) + "\n")
-with open("killed.csv", "w") as listed:
-    listed.write("\n".join(kills) + "\n")
+    with open("log", "w") as log:
+        log.write("too-long log 1\n")
+        for minute in sorted(batches):
+            log.write(json.dumps({"boot": "b", "records": batches[minute]}) + "\n")
+    with open("killed.csv", "w") as listed:
+        listed.write("\n".join(kills) + "\n")
 
 
 def run(*arguments):
-    return subprocess.check_output([PROGRAM, *arguments, "--killed", "killed.csv"], text=True)
+    return subprocess.check_output([PROGRAM, *arguments], text=True)
 
 
-# Dating each completion to the next sample lifts the curve by up to a second's worth of its fall.
-report = run("report", "log")
-for label, age in [("10s", 10), ("30s", 30), ("1m", 60), ("2m", 120), ("5m", 300), ("1h", 3600)]:
-    row = re.search(rf"^ *{label} .*", report, re.MULTILINE)[0]
-    shares = [float(share) / 100 for share in re.findall(r"([\d.]+)%", row)]
-    assert true_running(age) - 0.005 < shares[0] < true_running(age - 1) + 0.005, report
-    assert abs(shares[-1] - true_processor_after(age) / true_processor_after(0)) < 0.01, report
-assert "Give up after 5m." in report, report
+def shares_in(text):
+    return [float(share) / 100 for share in re.findall(r"([\d.]+)%", text)]
 
-answer = run("chance", "log", "ocr", "--age", "2m", "--within", "1m")
-chance = float(re.search(r"([\d.]+)%", answer)[1]) / 100
-assert abs(chance - (1 - true_running(180) / true_running(120))) < 0.02, answer
+
+def check_estimates(working, working_after):
+    """Of those that don't hang, `working` gives the share that would outlive an age if nothing
+    killed them, and `working_after` the seconds that they would run beyond it on average."""
+    def running(age):
+        return HUNG_SHARE + (1 - HUNG_SHARE) * working(age)
+
+    def processor_after(age):
+        return (1 - HUNG_SHARE) * working_after(age) + HUNG_SHARE * (HUNG_SECONDS - age)
+
+    # Dating each completion to the next sample lifts the curve by up to a second's worth of its fall.
+    report = run("report", "log", "--killed", "killed.csv")
+    for label, age in AGES.items():
+        still_running, _, lost, saved = shares_in(re.search(rf"^ *{label} .*", report, re.M)[0])
+        assert running(age) - 0.005 < still_running < running(age - 1) + 0.005, report
+        assert running(age) - 0.005 < lost + HUNG_SHARE < running(age - 1) + 0.005, report
+        assert abs(saved - processor_after(age) / processor_after(0)) < 0.01, report
+
+    best = next(label for label, age in AGES.items() if running(age) - HUNG_SHARE <= 0.01)
+    assert f"Give up after {best}." in report, report
+
+    for age, within in [(30, 30), (120, 60)]:
+        answer = run(
+            "chance", "log", "ocr", "--age", f"{age}s", "--within", f"{within}s",
+            "--killed", "killed.csv",
+        )
+        assert abs(shares_in(answer)[0] - (1 - running(age + within) / running(age))) < 0.02, answer
+
+
+def check_late_kills():
+    """Only hung converters are killed, long after the rest have completed."""
+    converters, kills = [], ["pid"]
+    for pid in range(1, COUNT + 1):
+        start = start_of(pid)
+        is_hung = random.random() < HUNG_SHARE
+        life = HUNG_SECONDS if is_hung else random.expovariate(1 / MEAN_SECONDS)
+        converters.append(Converter(pid, start, start + life, "exited"))
+        if is_hung:
+            kills.append(str(pid))
+
+    write_files(converters, kills)
+    check_estimates(
+        lambda age: math.exp(-age / MEAN_SECONDS),
+        lambda age: MEAN_SECONDS * math.exp(-age / MEAN_SECONDS),
+    )
+
+
+def check_kills_among_completions():
+    """A third are killed at 30s and a third at a random age, unless they complete first.
+
+    The work has two stages, so the chance of completing changes with age. Process ids are reused,
+    so kills are listed with their times, but for a tenth that are found dead instead.
+    """
+    stage = MEAN_SECONDS / 2
+    converters, kills = [], ["pid,time"]
+    for number in range(1, COUNT + 1):
+        pid, start = 1 + number % 30_000, start_of(number)
+        needs = math.inf if random.random() < HUNG_SHARE else random.gammavariate(2, stage)
+        limit = random.choice([30, random.expovariate(1 / MEAN_SECONDS), HUNG_SECONDS])
+        ending = "exited" if needs < limit or random.random() < 0.9 else "signaled_at"
+        converters.append(Converter(pid, start, start + min(needs, limit), ending))
+        if needs >= limit and ending == "exited":
+            kills.append(f"{pid},{clock(start + limit)}")
+
+    write_files(converters, kills)
+    check_estimates(
+        lambda age: (1 + age / stage) * math.exp(-age / stage),
+        lambda age: (2 * stage + age) * math.exp(-age / stage),
+    )
+
+    # The true chance is 67%. Taking the kills for completions is far enough off to be noticed.
+    answer = run("chance", "log", "ocr", "--age", "25s", "--within", "35s")
+    assert shares_in(answer)[0] > 0.8, answer
+
+
+check_late_kills()
+check_kills_among_completions()
