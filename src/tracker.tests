@@ -1,5 +1,7 @@
+import random
+import ./curves { Curve, certain }
 import ./groups { History }
-import ./kills { Kills }
+import ./kills { Kill, Kills }
 import ./processes { State }
 import ./records { Batch }
 
@@ -157,5 +159,48 @@ test "whenever the observer stops, the evidence is just what it saw" (
     expect groups.sum(group => group.evidence.watched_at(age * 1s)) == watched.size
     expect groups.sum(group => group.evidence.completed_at(age * 1s))
       == watched.count(life => age == life.length + 1 and life.remains != :signaled)
+  }
+}
+
+// The chance that a converter completes in the second that ends at this age, if it gets that far.
+fn true_chance(age: Int) -> F64 { 0.1 * F64(age) }
+
+// A sample here is a large part of a life, so a slip of one interval would move the curve far. In
+// each second a fifth of those that don't complete are killed, and the observer is often away.
+test "kills, stalls and crashes leave the curve where the true lifetimes put it" {
+  set_time_limit(120s)
+  var rng = random.new(1), history = History.new(), tracker = Tracker.new(1s)
+  var running = List<Status>(), listed = List<Kill>(), pid = 1
+  for second in 0..2000 {
+    var alive = List<Status>(), zombies = List<Status>()
+    for status in take running {
+      if rng.float() < true_chance(second - start_of(status.key).seconds()) { continue }
+      match rng.below(10) {
+        0 => listed.push(Kill { pid: status.key.pid, time: none })
+        1 => zombies.push(Status { ..status, state: :signaled })
+        else => alive.push(status)
+      }
+    }
+
+    for _ in 0..20 {
+      pid += 1
+      alive.push(process(pid, start: second))
+    }
+
+    running = alive
+    if rng.below(10) == 0 { tracker = Tracker.new(1s) }
+    if rng.below(10) == 0 { continue }
+    tracker.see(second, running + zombies)
+    if rng.below(2) == 0 {
+      history.add(Batch { boot: "b", records: tracker.take_records() })
+    }
+  }
+
+  curve = Curve.from_age(history.groups(Kills.of(listed))[0].evidence, 0s)
+  var truth = 1.0
+  for age in 1..=8 {
+    truth *= 1.0 - true_chance(age)
+    estimate = curve.running_at(age * 1s) else panic("every age was watched")
+    expect (F64(estimate) / F64(certain) - truth).abs() < 0.01
   }
 }
