@@ -205,7 +205,6 @@ pub fn History.groups(self, kills: Kills) -> List<Group> {
 
     spec earlier = done
     for _, converter in known {
-      invariant has_gathered(gathered, done, kills)
       invariant done == earlier + known.values()[..known.size - _rest.size()]
 
       gather(edit gathered, converter, kills, proof_only(done))
@@ -217,7 +216,6 @@ pub fn History.groups(self, kills: Kills) -> List<Group> {
   spec all = gathered
   prove has_gathered(all, @converters(), kills)
   for (program, size), group in take gathered {
-    invariant groups.size <= all.size
     invariant every each in groups {
       sums_up(
         members(@converters(), each.program, each.size),

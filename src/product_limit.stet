@@ -89,7 +89,6 @@ proof fn estimate_needs_evidence(stretches: [Stretch], start: Duration, age: Dur
     spec watched = stretches.count(stretch => stretch.from < age and age <= stretch.to)
     spec completed = stretches.count(stretch => stretch.completes and stretch.to == age)
     prove completed <= watched
-    prove (watched > 0) == is_watched(stretches, age)
     prove completions_in(stretches, start, age)
       == completions_in(stretches, start, age - 1us) + completed
   }
@@ -122,16 +121,6 @@ proof fn most_completions_so_far(
     }
   } by {
     prove not is_watched(stretches, start)
-    if to <= end and is_unbroken(stretches, from, to) {
-      if from >= start {
-        prove completions_in(stretches, from, to) <= completions_in(stretches, start, end)
-      } else {
-        prove to < start
-        prove completions_in(stretches, from, to)
-          == completions_in(stretches, from, min(to, reached))
-        prove is_unbroken(stretches, from, min(to, reached))
-      }
-    }
   }
 }
 
@@ -139,15 +128,6 @@ proof fn most_completions_of_all(stretches: [Stretch], most: Int, reached: Durat
   require every stretch in stretches { stretch.to <= reached }
   require has_most_completions(stretches, most, reached)
   claim has_most_completions(stretches, most, greatest_age)
-
-  prove every from: Duration {
-    every to: Duration {
-      if is_unbroken(stretches, from, to) { completions_in(stretches, from, to) <= most }
-    }
-  } by {
-    prove completions_in(stretches, from, to) == completions_in(stretches, from, min(to, reached))
-    prove if is_unbroken(stretches, from, to) { is_unbroken(stretches, from, min(to, reached)) }
-  }
 }
 
 // Until the estimate is 0, every completion lowers it.
@@ -169,9 +149,7 @@ pub proof fn falls_at_completions(
   estimate_needs_evidence(stretches, start, to)
   if to > from {
     falls_at_completions(stretches, start, from, to - 1us)
-    spec watched = stretches.count(stretch => stretch.from < to and to <= stretch.to)
     spec completed = stretches.count(stretch => stretch.completes and stretch.to == to)
-    prove completed <= watched
     prove completions_in(stretches, from, to)
       == completions_in(stretches, from, to - 1us) + completed
   }
