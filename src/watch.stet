@@ -20,6 +20,11 @@ pub fn run(edit log: log_file.Writer, programs: [Text], interval: Duration, leng
       and after processes.take_snapshot returned _ { sockets.SignalQueue.next called }
   }
 
+  // When it stops, it saves all that it has seen.
+  claim if succeeds {
+    after Tracker.observe returned _ { save called }
+  }
+
   claim never uses Tracker.take_records except [save]
   claim never uses log_file.Writer.add except [save]
 
@@ -64,7 +69,7 @@ fn add_sample(edit tracker: Tracker, snapshot: Snapshot, programs: [Text]) {
 
 fn save(edit log: log_file.Writer, boot: Str, edit tracker: Tracker) {
   // All that the tracker hands over goes into one batch, so a crash keeps all of it or none.
-  claim Tracker.take_records.calls.size <= 1 and log_file.Writer.add.calls.size <= 1
+  claim Tracker.take_records.calls.size == 1 and log_file.Writer.add.calls.size <= 1
   claim before log_file.Writer.add(_, batch) {
     last Tracker.take_records returned taken and batch.records == taken
   }
