@@ -6,6 +6,7 @@
 - **How many lost completions are acceptable?** SPEC.md doesn't say. We allow 1%, and `--max-loss` changes it.
 - **Would the converters that outlast the evidence ever have completed?** Nobody can know. We count them as lost completions unless they have been watched long enough to be called stuck. README.md has the rule.
 - **Should one completion at the very end take a curve to 0%?** Converters that are killed at a limit are found gone over the next interval, so the last ages have very few watched. If the last one found is a completion, the curve falls to 0% there, and `chance` says 100%. It's rare with many kills, and likelier with few kills or a long `--every`. We leave the estimate as it is.
+- **What if a curve falls to 0% at the very age at which others were first seen?** It goes on at 0%, so those others have no weight. We leave the curve as it is, but recommend no timeout on that part of it if a converter was seen to complete later, since "loses 0%" would be untrue.
 
 ## What must always hold
 1. A converter that's still running never counts as completed.
@@ -26,7 +27,8 @@
 - Its input is the largest regular file among its arguments that hasn't been written since it started, or else a file on its standard input. With neither, its size is unknown. An old output that it hasn't yet overwritten can be mistaken for its input.
 - Sizes are grouped at 100 kB, 1 MB, 10 MB and 100 MB.
 - A converter that starts and ends between two samples is never seen, so shares are of those that lived long enough to be. Processor time before its first sample, or after its last, may be missed.
-- A completion is dated to the sample that found the converter gone, so it's up to one interval late.
+- A completion is dated to the sample that found the converter gone, so it's up to one interval late. A sample has one instant, for those that it finds alive and those that it finds ended.
+- A sample isn't used if a signal to stop comes before it's finished, since a shutdown ends the converters too.
 - A converter that's caught as a zombie after dying of a signal counts as killed, even if it isn't listed.
 - A killed converter counts as watched, and its processor time counts, up to the sample that found it gone or dead, just as if it had completed. It doesn't complete there. The estimate assumes that it would have gone on like the others of its age.
 - A converter that no sample found gone or dead counts only up to the last sample that found it alive, even if it's listed. So does one that died of a signal, if an older log doesn't say when it was found.

@@ -41,21 +41,41 @@ Each command has `--help`. Part of a report on a simulated firm's converters:
 ## How it chooses
 The curves are Kaplan-Meier estimates, in which a converter counts only at the ages at which it was watched. A curve stops at the first age at which nothing was. A killed converter is watched for as long as it would have been if it had completed, which is up to the sample that found it gone or dead.
 
-It recommends the shortest round timeout that lies inside the curve, is below an age at which a converter of the group was seen alive, loses the completions of at most 1% of documents (`--max-loss`), and saves at least as large a share of processor time as it loses. The curve needs 20 completions first.
+It recommends the shortest round timeout that lies inside the curve, is below an age at which a converter of the group was seen alive, loses the completions of at most 1% of documents (`--max-loss`), and saves at least as large a share of processor time as it loses. The curve needs 20 completions first. A timeout doesn't qualify if the curve is at 0% by then, though a converter was seen to complete later.
 
 Converters that outlast the evidence count as lost completions, unless they can be called stuck. For that, they have to be at most 5% of all (`--max-stuck`), five converters have to have been watched at twice the timeout's age, and no older one may have been seen to complete. With `--max-stuck 0`, none is ever called stuck.
 
 ## What's proved
-- A process that a sample shows alive, or couldn't read, isn't recorded as having exited or died. A converter completes only if its last record says that it exited.
-- A converter never completes if its process id is listed as killed, either with no time or with one in its life. Reading the list, and working out the clock times of that life, are only tested.
-- If a converter's last record says when it was found gone or dead, it's watched from its last sample alive until then, with that processor time. Otherwise it counts at no age past that sample. What `watch` writes there is only tested.
-- No list of kills changes the ages at which a converter is watched, or its processor time. Taking completions away from a group, with the same ages watched, never raises a chance of completing, or turns an unknown one into a number. Putting those two together for a whole log is only tested.
-- A converter counts at no age before its first reading, and each age's counts of watched and completed converters are exact. Sorting converters into groups is only tested.
-- A curve never rises, has no age at which nothing was watched, and falls at each step by the share of the watched converters that completed there.
-- If a timeout is recommended, a converter was watched at that age and just beyond it. The curve falls by no more than `--max-loss` after it, and stands no higher there than `--max-loss` and `--max-stuck` together. These are facts about the estimate, and not promises about future documents.
-- A recommended timeout is below the age that its group keeps as its oldest, and some converter of that group was seen alive at that age or later. That the report passes the right group's age to the advice is only tested.
+**Watching and stopping**
+- A process that a sample shows alive, or couldn't read, isn't recorded as having exited or died.
+- The time between two samples counts for every converter that was being watched and could be read, up to the same instant, whether it ended or ran on. After a stall it counts for none. What counts as a stall is only tested.
+- Saving ends no converter. Each save is one line, with those that had ended and with every one that ran on, as far as the latest sample. No end is dated later than that sample.
+- No sample is used once the observer has had a signal to stop, and when it stops without an error, it has saved every sample that it used.
+- Those are the reasons why stopping doesn't make converters look quicker. That the estimates really stay near the truth is only tested. So is what a crash leaves on the disk, and that a sample is true of the instant that it's dated to.
+
+**From the log to the groups**
+- Each record that's read goes to the converter with its boot and its process, and to no other. A converter counts between each record's readings, at no age twice, and at none before its first reading. Reading the log's lines is only tested.
+- If a converter's last record says when it was found gone or dead, it also counts from its last sample alive until then, with that processor time. It counts at no other age.
+- A converter completes only if its last record says that it exited. It never completes if its process id is listed as killed, either with no time or with one between its start and its last sample. Reading the list, and the five minutes' leeway, are only tested.
+- Each converter is in just one group, by the program and the input size of its first record. A group has all that was watched of its converters and nothing else, and its oldest age is the greatest at which one of them was seen alive. The boundaries between sizes are only tested.
+- In any log, listing more kills changes no group's count of the watched at any age, never raises a chance of completing, and never turns an unknown one into a number. It changes no converter's processor time.
+
+**Curves and chances**
+- Each age's counts of watched and completed converters are exact.
+- A curve never rises, and has no age at which nothing was watched. At each age it equals the Kaplan-Meier estimate, with every fall rounded to 15 decimal places.
+- The chance of completing is what that estimate falls by, starting from the converter's age. It's known if some converter was watched at every age in that time. Otherwise it's unknown, unless the estimate fell to 0 before the first gap, and then it's 100%. A known chance is above 0 just when some converter was seen to complete in that time.
+- The report's curve covers a whole run of watched ages, and no other run has more completions.
+
+**Timeouts**
+- Every round timeout inside the curve is compared. If the curve has 20 completions and any of them qualifies, the shortest that does is recommended. Otherwise none is, and the reason is the true one. "Qualifies" and "stuck" mean just what "How it chooses" says. The share of processor time that a timeout saves is only tested.
+- If a timeout is recommended, a converter was watched at that age and just beyond it, and it's below the group's oldest age. The curve falls by no more than `--max-loss` after it, and stands no higher there than `--max-loss` and `--max-stuck` together. These are facts about the estimate, and not promises about future documents.
+- If a recommended timeout is said to lose nothing, no converter was seen to complete between it and the curve's end.
+
+The proofs stop short of the commands. That `report` and `chance` pass on the right list, group and limits, and print the answers that they get, is only tested.
 
 ## What's only tested
-Everything else is, including reading /proc, recognizing converters and their inputs, the log, the choice among curves and timeouts, processor time, and the printed text. The tests compare the estimates with slow models, a published curve, and 200,000 simulated converters whose true lifetimes are known. They also stop the observer by signals, kills and power cuts, and run it against real processes. The order of a record's readings is checked whenever one is made or read.
+Everything else is, including reading /proc, recognizing converters and their inputs, the log's format, processor time, and the printed text. The tests compare the estimates with slow models, a published curve, and three simulations whose true lifetimes are known. In one, only hung converters are killed. In the other two, kills and completions fall at the same ages, and in one of those the observer stalls or crashes every few samples. In all three, a kill says nothing about when a converter of that age would have completed, as the estimate assumes. The tests also stop the observer by signals, kills and power cuts, end converters in the middle of a sample, and run it against real processes.
+
+The order of a record's readings is checked at run time, whenever one is made or read.
 
 A report on a 1 GB log of half a million converters took 11 s and 500 MB. Watching a machine with 2,000 processes took 8% of one core.
