@@ -22,6 +22,13 @@ test "a command that only mentions the program isn't it" {
   expect find("convert-statements", "convert-stateme", "convert-statements-v2 a") is none
 }
 
+test "an option's value isn't the script" {
+  expect find("ocr.py", "python3", "python3 -W ignore ocr.py a.pdf") == 3
+  expect find("ocr.sh", "bash", "bash -euo pipefail ocr.sh a.pdf") == 3
+  expect find("ocr", "perl", "perl -I lib/ocr intake.pl") is none
+  expect position_of("ocr", "bash", ["bash", "-ec", "cat a.pdf | bin/ocr"]) is none
+}
+
 with Fs, Disk, FileInfo, FileControl = FakeDisk.new()
 
 fn identify_command(command: Str) -> Identity? {
