@@ -29,6 +29,61 @@ test "an option's value isn't the script" {
   expect position_of("ocr", "bash", ["bash", "-ec", "cat a.pdf | bin/ocr"]) is none
 }
 
+// `options` may come before a script, and their values end in "ocr" where they can. Each of
+// `inline` runs the next word as code.
+data Usage { command: Text, options: List<Text>, inline: List<Text> }
+
+const usages: List<Usage> = [
+  Usage {
+    command: "/bin/bash",
+    options: ["-eux", "+x", "-o pipefail", "-euo pipefail", "+O extglob", "--rcfile /etc/ocr"],
+    inline: ["-c", "-lc", "-ce", "-euxc"],
+  },
+  Usage { command: "sh", options: ["-e", "-o nounset", "+o noglob"], inline: ["-c", "-ec"] },
+  Usage {
+    command: "python3.12",
+    options: ["-u", "-BI", "-W ignore", "-Wonce", "-uX utf8", "-X pycache_prefix=/var/ocr"],
+    inline: ["-c", "-uc"],
+  },
+  Usage {
+    command: "perl",
+    options: ["-w", "-I /opt/ocr", "-wI /opt/ocr", "-I/opt/ocr", "-Mstrict", "-CSD", "-lan"],
+    inline: ["-e", "-E", "-lane"],
+  },
+  Usage {
+    command: "ruby",
+    options: ["-w", "-I /opt/ocr", "-r lib/ocr", "-rdate", "-C /srv/ocr", "--disable gems"],
+    inline: ["-e", "-ne"],
+  },
+  Usage {
+    command: "php8.2",
+    options: ["-n", "-d memory_limit=1G", "-dmemory_limit=1G", "-c /etc/ocr", "--define a=/ocr"],
+    inline: ["-r", "-nr"],
+  },
+  Usage {
+    command: "node",
+    options: ["--no-warnings", "--title=ocr", "-r ./ocr", "--require ./ocr", "--import ./ocr"],
+    inline: ["-e", "-p", "--eval"],
+  },
+  Usage {
+    command: "java",
+    options: ["-ea", "-Xmx1g", "-cp /opt/ocr", "-p /opt/ocr", "--add-opens a/b=c", "@conf/ocr"],
+    inline: [],
+  },
+]
+
+test "a command runs just its script, whatever options come first" (picks: List<u8>) {
+  for usage in usages {
+    options = picks.map(pick => usage.options[Int(pick) % usage.options.size])
+    before = "{usage.command} {options.join(" ")}"
+    expect find("ocr", "x", "{before} /opt/ocr a.pdf") == before.words().count()
+    expect find("ocr", "x", "{before} /opt/intake /opt/ocr") is none
+    for option in usage.inline {
+      expect find("ocr", "x", "{before} {option} /opt/ocr /opt/ocr") is none
+    }
+  }
+}
+
 with Fs, Disk, FileInfo, FileControl = FakeDisk.new()
 
 fn identify_command(command: Str) -> Identity? {
