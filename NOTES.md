@@ -21,7 +21,7 @@
 10. No timeout is recommended at an age that no converter was seen to outlive.
 
 ## Other rules
-- A program is named by its file name. A process matches if it runs that file, directly or as the script of an interpreter.
+- A program is named by its file name. A process matches if it runs that file, directly, by its `#!` line, or as the script of sh, bash, dash, python, perl, ruby, php, node or java. A jar counts if it follows `-jar` or is the whole class path. The common options of those interpreters are known, and any other is taken to be one word long.
 - A converter's descendants are its workers. Their processor time is added to its own, and they're never converters themselves. But a worker that was orphaned before the observer saw it looks like one.
 - A converter keeps the program and the input size that it had when it was first seen.
 - Its input is the largest regular file among its arguments that hasn't been written since it started, or else a file on its standard input. With neither, its size is unknown. An old output that it hasn't yet overwritten can be mistaken for its input.

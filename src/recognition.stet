@@ -4,15 +4,11 @@ import file_details
 import io
 import system { FileTime }
 import unix { Metadata }
+import ./interpreters
 import ./processes { Status }
 import ./records { Pid }
 
 pub data Identity { program: Text, input_bytes: Size? }
-
-// A version may follow these, as in python3.12.
-const interpreters: List<Text> = [
-  "sh", "bash", "dash", "python", "perl", "ruby", "php", "node", "java",
-]
 
 const kernel_name_bytes = 15
 
@@ -47,16 +43,8 @@ fn position_of(program: Str, kernel_name: Str, words: [Text]) -> Int? {
     if words.find_where(word => file_name(word) == program) is some(position) { return position }
   }
 
-  if not interpreters.has(first.trim_chars(ascii_set("0123456789."))) { return none }
-  for position in 1..words.size {
-    word = words[position]
-    if word == "-c" { return none }
-    if not word.starts_with("-") {
-      return if file_name(word) == program { position } else { none }
-    }
-  }
-
-  none
+  script = try interpreters.script_position(first, words)
+  if file_name(words[script]) == program { script } else { none }
 }
 
 // The input is the largest file that the arguments name, or else the file on standard input.

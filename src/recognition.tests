@@ -29,6 +29,16 @@ test "an option's value isn't the script" {
   expect position_of("ocr", "bash", ["bash", "-ec", "cat a.pdf | bin/ocr"]) is none
 }
 
+test "a jar is run if it's all of the class path, or follows -jar" {
+  expect find("tika.jar", "java", "java -cp /opt/tika.jar Main a.pdf") == 2
+  expect find("tika.jar", "java", "java -cp extra.jar -jar tika.jar a.pdf") == 4
+  expect find("tika.jar", "java", "java -cp intake.jar:/opt/tika.jar Intake") is none
+}
+
+test "any words can follow an interpreter" (words: List<Text>) {
+  for usage in usages { _ = position_of("ocr", "x", [usage.command] + words) }
+}
+
 // `options` may come before a script, and their values end in "ocr" where they can. Each of
 // `inline` runs the next word as code.
 data Usage { command: Text, options: List<Text>, inline: List<Text> }
