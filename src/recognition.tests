@@ -119,6 +119,12 @@ test "the input is the largest file among the arguments, or else standard input"
   expect identify_command("") is none and identify_command("cat in ") is none
 }
 
+test "an output that's created at the very start isn't the input" {
+  Fs.files["/proc/7/cwd/out"] = []
+  Fs.files["/proc/7/fd/0"] = List.filled(500, u8(0))
+  expect identify_command("ocr -o out")?.input_bytes == 500
+}
+
 test "a file is an output only if it was written after the converter started" {
   Fs.files["in"] = []
   file = file_details.metadata("in", follow: true) else panic("it was just made")
