@@ -24,7 +24,7 @@
 - A program is named by its file name. A process matches if it runs that file, directly, by its `#!` line, or as the script of sh, bash, dash, python, perl, ruby, php, node or java. A jar counts if it follows `-jar` or is the whole class path. The common options of those interpreters are known, and any other is taken to be one word long.
 - A converter's descendants are its workers. Their processor time is added to its own, and they're never converters themselves. But a worker that was orphaned before the observer saw it looks like one.
 - A converter keeps the program and the input size that it had when it was first seen.
-- Its input is the largest regular file among its arguments that hasn't been written since it started, or else a file on its standard input. With neither, its size is unknown. An old output that it hasn't yet overwritten can be mistaken for its input.
+- Its input is the largest regular file among its arguments, or else a file on its standard input. With neither, its size is unknown. A file doesn't count if it's empty, has been written since the converter started, or is open in the converter only for writing. Any other output, such as an old one that it hasn't yet opened, can be mistaken for its input.
 - Sizes are grouped at 100 kB, 1 MB, 10 MB and 100 MB.
 - A converter that starts and ends between two samples is never seen, so shares are of those that lived long enough to be. Processor time before its first sample, or after its last, may be missed.
 - A completion is dated to the sample that found the converter gone, so it's up to one interval late. A sample has one instant, for those that it finds alive and those that it finds ended.

@@ -49,21 +49,39 @@ fn position_of(program: Str, kernel_name: Str, words: [Text]) -> Int? {
 
 // The input is the largest file that the arguments name, or else the file on standard input.
 fn input_size(pid: Pid, arguments: [Text], started: Moment) -> Size? {
+  outputs = open_only_to_write(pid)
   sizes = arguments.filter_map(argument => {
     name = if argument.starts_with("-") { try argument.cut('=').1 } else { argument[..] }
 
     // These links lead to the folders that the converter sees, even in a container.
     base = if name.starts_with("/") { "root" } else { "cwd" }
-    size_if_input(system.any_path("/proc/{pid}/{base}/{name}"), started)
+    size_if_input(try look_up(pid, "{base}/{name}"), outputs, started)
   })
 
-  sizes.max() else size_if_input(system.any_path("/proc/{pid}/fd/0"), started)
+  sizes.max() else size_if_input(try look_up(pid, "fd/0"), outputs, started)
 }
 
 // Most arguments aren't files at all, so no failure to look one up is worth reporting.
-fn size_if_input(path: Path, started: Moment) -> Size? {
-  file = try (file_details.metadata(path, follow: true) catch _ { return none })
-  if file.kind is :file and not is_written_since(file, started) { Size.of(file.size) } else { none }
+fn look_up(pid: Pid, name: Str, follow: Bool = true) -> Metadata? {
+  file_details.metadata(system.any_path("/proc/{pid}/{name}"), follow) catch _ { none }
+}
+
+// The mode of each link in fd/ says how its file was opened.
+fn open_only_to_write(pid: Pid) -> List<Metadata> {
+  descriptors = io.list_names("/proc/{pid}/fd") catch _ { return [] }
+  descriptors.filter_map(descriptor => {
+    link = try look_up(pid, "fd/{descriptor}", follow: false)
+    if link.mode & 0o600 == 0o200 { look_up(pid, "fd/{descriptor}") } else { none }
+  })
+}
+
+// Times alone can't tell an output that was created at the very start from a document that was
+// saved just before it. But such an output is still empty, or is open to be written.
+fn size_if_input(file: Metadata, outputs: [Metadata], started: Moment) -> Size? {
+  is_output = file.size == 0
+    or outputs.any(output => output.is_same_file(file))
+    or is_written_since(file, started)
+  if file.kind is :file and not is_output { Size.of(file.size) } else { none }
 }
 
 // Such a file is an output. Both times have to say so, since a client's document may be dated in
