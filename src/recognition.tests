@@ -125,6 +125,12 @@ test "an output that's created at the very start isn't the input" {
   expect identify_command("ocr -o out")?.input_bytes == 500
 }
 
+test "a descriptor that's named is the converter's, and not the observer's" {
+  Fs.files["/proc/7/fd/3"] = List.filled(500, u8(0))
+  Fs.files["/proc/7/root/dev/fd/3"] = List.filled(900, u8(0))  // This leads to /proc/self.
+  expect identify_command("ocr /dev/fd/3")?.input_bytes == 500
+}
+
 test "a file is an output only if it was written after the converter started" {
   Fs.files["in"] = []
   file = file_details.metadata("in", follow: true) else panic("it was just made")
