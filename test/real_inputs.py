@@ -6,9 +6,8 @@ import json
 import os
 import subprocess
 
-PROGRAM = os.environ["PROGRAM"]
 NAME = f"ocr-{os.getpid()}"
-SMALL, LARGE = 5, 20_000_000
+SMALL, LARGE, OBSERVERS = 5, 20_000_000, 30_000_000
 
 # It runs its first argument at once, says so, and then waits for a line that never comes.
 CONVERTER = """#!/bin/bash
@@ -23,6 +22,11 @@ INPUTS = [
     ("--from=small.pdf", SMALL),
     ("< small.pdf", SMALL),
     ("< large.pdf", LARGE),
+    ("/dev/stdin < small.pdf", SMALL),
+    ("/dev/fd/7 7< small.pdf", SMALL),
+    ("/proc/self/fd/7 7< small.pdf", SMALL),
+    ("/proc/thread-self/fd/7 7< small.pdf", SMALL),
+    ("/proc/self/cwd/small.pdf", SMALL),
     ("< /dev/null", None),
 ]
 
@@ -34,6 +38,9 @@ OUTPUTS = [
     ("", "exec 4> OUT; echo %PDF-1.7 >&4", "--to=OUT"),
     (": > OUT", "", "OUT"),
     ("echo an earlier document > OUT", "exec 4>> OUT", "OUT"),
+    ("", "", "/dev/stdout"),
+    ("echo an earlier document > OUT", "", "/dev/stdout >> OUT"),
+    ("echo an earlier message > OUT", "", "--log=/dev/stderr 2>> OUT"),
 ]
 started = []
 
@@ -60,9 +67,16 @@ def check():
         convert(document, output): size
         for (document, size), output in itertools.product(INPUTS, OUTPUTS)
     }
-    subprocess.run([PROGRAM, "watch", "log", NAME, "--every", "100ms", "--for", "1s"], check=True)
 
-    with open("log") as log:
+    # The observer has files and a folder of its own, which no converter's size may come from.
+    os.mkdir("observer")
+    write("observer/small.pdf", OBSERVERS)
+    subprocess.run(
+        f'exec "$PROGRAM" watch log {NAME} --every 100ms --for 1s 7< small.pdf <&7 >> small.pdf',
+        shell=True, check=True, cwd="observer",
+    )
+
+    with open("observer/log") as log:
         records = [record for line in list(log)[1:] for record in json.loads(line)["records"]]
     sizes = {record["process"]["pid"]: record.get("input_bytes") for record in records}
     wrong = [
