@@ -52,13 +52,25 @@ fn input_size(pid: Pid, arguments: [Text], started: Moment) -> Size? {
   outputs = open_only_to_write(pid)
   sizes = arguments.filter_map(argument => {
     name = if argument.starts_with("-") { try argument.cut('=').1 } else { argument[..] }
-
-    // These links lead to the folders that the converter sees, even in a container.
-    base = if name.starts_with("/") { "root" } else { "cwd" }
-    size_if_input(try look_up(pid, "{base}/{name}"), outputs, started)
+    size_if_input(try look_up(pid, as_seen_by_converter(name)), outputs, started)
   })
 
   sizes.max() else size_if_input(try look_up(pid, "fd/0"), outputs, started)
+}
+
+// Returns the way from /proc/PID to the file that the converter means by this name.
+fn as_seen_by_converter(name: Str) -> Text {
+  // These mean something else to each process that looks them up.
+  if name == "/dev/stdin" { return "fd/0" }
+  if name == "/dev/stdout" { return "fd/1" }
+  if name == "/dev/stderr" { return "fd/2" }
+  if name.strip_prefix("/dev/fd/") is some(descriptor) { return "fd/{descriptor}" }
+  for folder in ["/proc/self/", "/proc/thread-self/"] {
+    if name.strip_prefix(folder) is some(rest) { return rest }
+  }
+
+  // These links lead to the folders that the converter sees, even in a container.
+  if name.starts_with("/") { "root{name}" } else { "cwd/{name}" }
 }
 
 // Most arguments aren't files at all, so no failure to look one up is worth reporting.
