@@ -102,6 +102,31 @@ test "workers add to their converter's processor time, and never become converte
   expect record.readings.map(reading => reading.processor) == [1320ms, 1320ms, 3s]
 }
 
+// `own` is the seconds that it has used itself, and `waited` those of the children it waited for.
+data Member { pid: Int, parent: Int, own: Int = 0, waited: Int = 0 }
+
+// Process 2 is the converter.
+fn Member.status(self) -> Status {
+  name = if @pid == 2 { "ocr" } else { "helper" }
+  times = "{@own * 100} 0 {@waited * 100} 0"
+  stat = "{@pid} ({name}) S {@parent}{" 0".repeat(9)} {times}{" 0".repeat(35)}"
+  processes.parse_stat(stat) else panic("it has every field")
+}
+
+fn Tracker.latest_processor(edit self) -> Duration? {
+  (try @take_records().last()).readings.last()?.processor
+}
+
+test "a worker's processor time is kept when nobody waits for it" {
+  var tracker = Tracker.new(3s)
+  converter = Member { pid: 2, parent: 1 }.status()
+  for page in 1..=4 {
+    tracker.see(page, [converter, Member { pid: 2 + page, parent: 2, own: 1 }.status()])
+  }
+
+  expect tracker.latest_processor() == 4s
+}
+
 test "a long life keeps few readings" {
   var tracker = Tracker.new(3s)
   for second in 1..=3600 { tracker.see(second, [process(7)]) }
