@@ -127,6 +127,43 @@ test "a worker's processor time is kept when nobody waits for it" {
   expect tracker.latest_processor() == 4s
 }
 
+// A brief child works for a second between two samples, and is waited for.
+type Event = fork | work | brief_child | end | end_unwaited
+
+test "a converter has all the time that its family was seen to use, and none twice" (
+  events: List<(Event, u8)>,
+) {
+  var tracker = Tracker.new(3s), family: List<Member> = [Member { pid: 2, parent: 1 }]
+  var seen = 0s, used = 0s, were_all_waited_for = true
+  for second, (event, pick) in events {
+    at = Int(pick) % family.size
+    match event {
+      :fork => family.push(Member { pid: 3 + second, parent: family[at].pid })
+      :work => {
+        family[at].own += 1
+        (seen, used) = (seen + 1s, used + 1s)
+      }
+      :brief_child => {
+        family[at].waited += 1
+        used += 1s
+      }
+      :end | :end_unwaited => if at > 0 {
+        ended = family.remove(at)
+        if event is :end and family.find_where(each => each.pid == ended.parent) is some(parent) {
+          family[parent].waited += ended.own + ended.waited
+        } else {
+          were_all_waited_for = false
+        }
+      }
+    }
+
+    tracker.see(second, family.map(member => member.status()))
+    recorded = tracker.latest_processor() else panic("the converter is alive")
+    expect seen <= recorded <= used
+    if were_all_waited_for { expect recorded == used }
+  }
+}
+
 test "a long life keeps few readings" {
   var tracker = Tracker.new(3s)
   for second in 1..=3600 { tracker.see(second, [process(7)]) }
