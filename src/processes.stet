@@ -14,7 +14,8 @@ pub data Status {
   name: Text,  // the kernel's name for it, which is cut to 15 bytes
   parent: Int,
   state: State,
-  processor: Elapsed,  // including the children that it has waited for
+  processor: Elapsed,        // including the children that it has waited for
+  waited_for: Elapsed = 0s,  // those children's part of it
 }
 
 // Reads /proc/PID/stat, whose fields are numbered as in proc(5).
@@ -24,8 +25,8 @@ pub fn parse_stat(stat: [u8]) -> Status? {
   (name, tail) = (try rest).cut_last(')')
   fields = (try tail).words().list()
 
-  var processor = 0s
-  for number in 14..=17 { processor += tick * try count_in(fields, number) }
+  own = tick * (try count_in(fields, 14) + try count_in(fields, 15))
+  waited_for = tick * (try count_in(fields, 16) + try count_in(fields, 17))
 
   // If the first thread ends before the others, the process shows as a zombie while it still runs.
   is_zombie = try fields.first() == "Z".bytes or try fields.first() == "X".bytes
@@ -42,7 +43,8 @@ pub fn parse_stat(stat: [u8]) -> Status? {
     name: name.utf8_lossy(),
     parent: try count_in(fields, 4),
     state,
-    processor,
+    processor: own + waited_for,
+    waited_for,
   }
 }
 

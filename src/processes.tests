@@ -16,6 +16,7 @@ test "reads a process's status" {
     parent: 2254,
     state: :alive,
     processor: 1270ms,
+    waited_for: 70ms,
   }
 }
 

@@ -3,6 +3,7 @@
 import ./processes { Snapshot, Status, start_of }
 import ./recognition { Identity }
 import ./records { Ending, Pid, ProcessKey, Reading, Record }
+import ./workers { Workers }
 
 data Followed {
   key: ProcessKey,
@@ -17,9 +18,8 @@ pub type Tracker {
   previous: Duration? = none,
   followed: Map<ProcessKey, Followed> = Map(),
 
-  // The converter that each worker descends from. A worker is never a converter itself, even if it
-  // has the same name or outlives its converter.
-  workers: Map<ProcessKey, ProcessKey> = Map(),
+  // A worker is never a converter itself, even if it has the same name or outlives its converter.
+  workers: Workers = Workers.new(),
   closed: List<Record> = [],
 }
   claim every key, converter in @followed { converter.key == key }
@@ -93,15 +93,7 @@ pub fn Tracker.observe(edit self, snapshot: Snapshot, identify: fn(Status, Momen
   if @is_too_late(snapshot) { @close_all() }
 
   @find_new(snapshot, identify)
-  @workers.retain((key, _) => snapshot.status(key) is not none or snapshot.unreadable.has(key.pid))
-
-  var by_workers = Map<ProcessKey, Duration>()
-  for worker, owner in @workers {
-    if snapshot.status(worker) is some(status) {
-      by_workers.get_or_insert(owner, 0s) += status.processor
-    }
-  }
-
+  by_workers = @workers.observe(snapshot)
   @follow_all(snapshot, by_workers)
 }
 
@@ -163,10 +155,10 @@ fn Tracker.find_new(edit self, snapshot: Snapshot, identify: fn(Status, Moment) 
   statuses = snapshot.statuses.values().sorted_by(each => (each.key.start_ticks, each.key.pid))
   for status in statuses {
     key = status.key
-    if @followed.has(key) or @workers.has(key) { continue }
+    if @followed.has(key) or @workers.owner(key) is not none { continue }
 
     if @owner_of(snapshot, status) is some(owner) {
-      @workers[key] = owner
+      @workers.add(key, owner)
     } else if status.state is :alive and start_of(key) <= snapshot.time {
       started = snapshot.boot_time + start_of(key)
       identity = identify(status, started) else continue
@@ -177,7 +169,7 @@ fn Tracker.find_new(edit self, snapshot: Snapshot, identify: fn(Status, Moment) 
 
 fn Tracker.owner_of(self, snapshot: Snapshot, status: Status) -> ProcessKey? {
   parent = (try snapshot.statuses.get(try Pid.of(status.parent))).key
-  if @followed.has(parent) { parent } else { @workers.get(parent) }
+  if @followed.has(parent) { parent } else { @workers.owner(parent) }
 }
 
 // Returns all that has been seen since the last call. Each open record is closed, and the next one
@@ -254,7 +246,7 @@ fn Followed.follow(edit self, snapshot: Snapshot, by_workers: Duration) -> Recor
       }
   }
 
-  // The total dips when a worker ends and nobody waits for it.
+  // The total can dip, as it does when the converter has gone or a worker can't be read.
   processor = max(
     (snapshot.status(@key)?.processor else 0s) + by_workers,
     @readings.last()?.processor else 0s,

@@ -99,7 +99,7 @@ test "workers add to their converter's processor time, and never become converte
   tracker.see(5, [Status { ..worker, parent: 1, processor: 2s }])
 
   [record] = tracker.take_records() else panic("there should be one converter")
-  expect record.readings.map(reading => reading.processor) == [1320ms, 1320ms, 3s]
+  expect record.readings.map(reading => reading.processor) == [1320ms, 1320ms, 3020ms]
 }
 
 // `own` is the seconds that it has used itself, and `waited` those of the children it waited for.
