@@ -67,6 +67,11 @@ test "a curve that falls to 0 just as others are first seen doesn't make them fr
   expect advice_for(stretches + left_running(1, 3h, from: 1.5s)) == "60s"
 }
 
+test "nor are they free to lose if they're still running" {
+  stretches = completed(20, 1.5s, from: 500ms) + left_running(30, 3h, from: 1.5s)
+  expect advice_for(stretches, Policy { ..usual, max_stuck: 0 }) == "loses_too_many"
+}
+
 test "a timeout has to save a larger share than it loses" {
   expect advice_for(completed(199, 55s) + completed(1, 61s)) == "saves_too_little"
 }
