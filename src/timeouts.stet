@@ -246,6 +246,12 @@ pub fn analyze(evidence: Evidence, oldest_alive: Duration, policy: Policy) -> An
       and running <= policy.max_loss + policy.max_stuck
   }
 
+  // It would stop some converter that was watched, so it's never said both to lose nothing and to
+  // leave nothing unfinished.
+  claim if result is some(analysis) and analysis.advice is :give_up(chosen) {
+    chosen.lost > 0 or analysis.curve.unfinished() > 0
+  }
+
   // If it's said to lose nothing, no converter was seen to complete between it and the curve's end.
   claim if result is some(analysis) and analysis.advice is :give_up(chosen) and chosen.lost == 0 {
     curves.completions_in(evidence.stretches, chosen.timeout, analysis.curve.end()) == 0
