@@ -6,7 +6,7 @@
 - **How many lost completions are acceptable?** SPEC.md doesn't say. We allow 1%, and `--max-loss` changes it.
 - **Would the converters that outlast the evidence ever have completed?** Nobody can know. We count them as lost completions unless they have been watched long enough to be called stuck. README.md has the rule.
 - **Should one completion at the very end take a curve to 0%?** Converters that are killed at a limit are found gone over the next interval, so the last ages have very few watched. If the last one found is a completion, the curve falls to 0% there, and `chance` says 100%. It's rare with many kills, and likelier with few kills or a long `--every`. We leave the estimate as it is.
-- **What if a curve falls to 0% at the very age at which others were first seen?** It goes on at 0%, so those others have no weight. We leave the curve as it is, but recommend no timeout on that part of it if a converter was seen to complete later, since "loses 0%" would be untrue.
+- **What if a curve falls to 0% at the very age at which others were first seen?** It goes on at 0%, so those others have no weight. We leave the curve as it is, but recommend no timeout on that part of it, since it can't say how many of them would be lost.
 
 ## What must always hold
 1. A converter that's still running never counts as completed.

@@ -41,7 +41,7 @@ Each command has `--help`. Part of a report on a simulated firm's converters:
 ## How it chooses
 The curves are Kaplan-Meier estimates, in which a converter counts only at the ages at which it was watched. A curve stops at the first age at which nothing was. A killed converter is watched for as long as it would have been if it had completed, which is up to the sample that found it gone or dead.
 
-It recommends the shortest round timeout that lies inside the curve, is below an age at which a converter of the group was seen alive, loses the completions of at most 1% of documents (`--max-loss`), and saves at least as large a share of processor time as it loses. The curve needs 20 completions first. A timeout doesn't qualify if the curve is at 0% by then, though a converter was seen to complete later.
+It recommends the shortest round timeout that lies inside the curve, is below an age at which a converter of the group was seen alive, loses the completions of at most 1% of documents (`--max-loss`), and saves at least as large a share of processor time as it loses. The curve needs 20 completions first. A timeout doesn't qualify if the curve is at 0% by then, since it gives no weight to the converters that were still running.
 
 Converters that outlast the evidence count as lost completions, unless they can be called stuck. For that, they have to be at most 5% of all (`--max-stuck`), five converters have to have been watched at twice the timeout's age, and no older one may have been seen to complete. With `--max-stuck 0`, none is ever called stuck.
 
@@ -69,7 +69,7 @@ Converters that outlast the evidence count as lost completions, unless they can 
 **Timeouts**
 - Every round timeout inside the curve is compared. If the curve has 20 completions and any of them qualifies, the shortest that does is recommended. Otherwise none is, and the reason is the true one. "Qualifies" and "stuck" mean just what "How it chooses" says. The share of processor time that a timeout saves is only tested.
 - If a timeout is recommended, a converter was watched at that age and just beyond it, and it's below the group's oldest age. The curve falls by no more than `--max-loss` after it, and stands no higher there than `--max-loss` and `--max-stuck` together. These are facts about the estimate, and not promises about future documents.
-- If a recommended timeout is said to lose nothing, no converter was seen to complete between it and the curve's end.
+- If a recommended timeout is said to lose nothing, no converter was seen to complete between it and the curve's end, and the curve ends above 0%.
 
 The proofs stop short of the commands. That `report` and `chance` pass on the right list, group and limits, and print the answers that they get, is only tested.
 

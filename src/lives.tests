@@ -98,7 +98,7 @@ test "listing a converter changes no count of the watched, and raises no chance 
 type FewLives = List<Life> where it.size <= 8
 
 // Twenty more complete at 3s, so 5s and 10s keep within the allowed loss, and nothing shorter does.
-// The exception is a curve that's at 0 by then, though some converter completed later.
+// The exception is a curve that's at 0 by then.
 test "a timeout is safe just when the curve covers it and some converter was seen to outlive it" (
   lives: FewLives,
 ) {
@@ -113,7 +113,7 @@ test "a timeout is safe just when the curve covers it and some converter was see
     }
 
     lives.any(life => life.last_alive() > timeout)
-      and not (is_at_zero and lives.any(life => (life.completion() else 0) > timeout))
+      and not is_at_zero
       and every age in 4..=timeout + 1 { lives.any(life => life.is_watched_at(age)) }
   })
 

@@ -83,11 +83,7 @@ fn are_stuck(evidence: Evidence, curve: Curve, policy: Policy, timeout: Duration
   curve.unfinished() <= policy.max_stuck
     and timeout * 2 <= curve.end()
     and evidence.watched_at(timeout * 2) >= min_stuck
-    and not completes_after(evidence, curve.end())
-}
-
-fn completes_after(evidence: Evidence, age: Duration) -> Bool {
-  evidence.stretches.any(stretch => stretch.completes and stretch.to > age)
+    and not evidence.stretches.any(stretch => stretch.completes and stretch.to > curve.end())
 }
 
 pub type Advice = give_up(Comparison) | no_timeout(Reason)
@@ -119,10 +115,7 @@ spec fn is_safe(
 ) -> Bool {
   running = curve.running_at(timeout) else return false
   stuck = if may_call_stuck(stretches, curve, policy, timeout) { curve.unfinished() } else { 0 }
-  timeout < oldest_alive
-    and running - stuck <= policy.max_loss
-    and (running > 0
-      or every stretch in stretches { stretch.to <= timeout or not stretch.completes })
+  timeout < oldest_alive and running > 0 and running - stuck <= policy.max_loss
 }
 
 spec fn is_worthwhile(comparison: Comparison) -> Bool {
@@ -175,7 +168,7 @@ fn advise(
 
     // A curve goes on at 0 if others were first seen at the very age at which all that were watched
     // completed. It gives those no weight, so it can't say how many of them would be lost.
-    if comparison.stopped == 0 and completes_after(evidence, comparison.timeout) { return false }
+    if comparison.stopped == 0 { return false }
 
     is_stuck = are_stuck(evidence, curve, policy, comparison.timeout)
     (if is_stuck { comparison.lost } else { comparison.stopped }) <= policy.max_loss

@@ -64,7 +64,7 @@ test "recommends nothing beyond the last age that was watched" {
 test "a curve that falls to 0 just as others are first seen doesn't make them free to lose" {
   stretches = completed(1, 1.5s, from: 500ms) + completed(30, 45s, from: 1.5s)
   expect advice_for(stretches) == "loses_too_many"
-  expect advice_for(stretches + left_running(1, 3h, from: 1.5s)) == "60s"
+  expect advice_for(stretches + left_running(1, 3h, from: 1.5s)) == "loses_too_many"
 }
 
 test "nor are they free to lose if they're still running" {
