@@ -28,6 +28,17 @@ test "a curve stops at a gap, and the best one has the most completions" {
   expect Curve.best(Evidence.new([])) is none
 }
 
+// Work that grew with the square of this many would run past the time limit for a test.
+test "many gaps beyond a long curve take little work" {
+  var stretches = List<Stretch>()
+  for index in 1..=180_000 {
+    stretches.append(completed(1, index * 1ms))
+    stretches.append(left_running(1, 1h + index * 1m + 30s, from: 1h + index * 1m))
+  }
+
+  expect Curve.best(Evidence.new(stretches))?.end() == 3m
+}
+
 test "no age is too great for a curve" {
   curve = Curve.best(Evidence.new(completed(1, forever + 1s, from: forever)))
   expect curve?.start == forever and curve?.end() == forever + 1s
