@@ -28,7 +28,7 @@ test "a curve stops at a gap, and the best one has the most completions" {
   expect Curve.best(Evidence.new([])) is none
 }
 
-// Work that grew with the square of this many would run past the time limit for a test.
+// Work that grew with the square of this many would pass the limit on a test's steps.
 test "many gaps beyond a long curve take little work" {
   var stretches = List<Stretch>()
   for index in 1..=180_000 {
