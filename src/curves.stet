@@ -195,7 +195,7 @@ pub fn Curve.best(evidence: Evidence) -> Curve? {
       )
   }
 
-  var best: Curve? = none, reached = 0s
+  var best: Curve? = none, most = 0, reached = 0s
   while evidence.first_start_from(reached) is some(start) {
     decreases greatest_age.micros() - reached.micros()
     invariant is_between_curves(evidence.stretches, reached)
@@ -205,11 +205,8 @@ pub fn Curve.best(evidence: Evidence) -> Curve? {
       reached == 0s
     }
 
-    invariant has_most_completions(
-      evidence.stretches,
-      completions_on(evidence.stretches, best),
-      reached,
-    )
+    invariant most == completions_on(evidence.stretches, best)
+    invariant has_most_completions(evidence.stretches, most, reached)
 
     curve = Curve.from_age(evidence, start)
     prove evidence.next_change(start) is some(next) and evidence.watched_at(next) > 0
@@ -220,24 +217,15 @@ pub fn Curve.best(evidence: Evidence) -> Curve? {
     }
 
     prove is_whole_curve(evidence.stretches, curve)
-    proof most_completions_so_far(
-      evidence.stretches,
-      completions_on(evidence.stretches, best),
-      reached,
-      start,
-      curve.end(),
-    )
+    proof most_completions_so_far(evidence.stretches, most, reached, start, curve.end())
     reached = curve.end()
-    if best is some(earlier) and earlier.completions() >= curve.completions() { continue }
+    if best is not none and most >= curve.completions() { continue }
+    most = curve.completions()
     best = curve
   }
 
   prove every stretch in evidence.stretches { stretch.to <= reached }
-  proof most_completions_of_all(
-    evidence.stretches,
-    completions_on(evidence.stretches, best),
-    reached,
-  )
+  proof most_completions_of_all(evidence.stretches, most, reached)
 
   best
 }
