@@ -56,7 +56,7 @@ Converters that outlast the evidence count as lost completions, unless they can 
 **From the log to the groups**
 - Each record that's read goes to the converter with its boot and its process, and to no other. A converter counts between each record's readings, at no age twice, and at none before its first reading. Reading the log's lines is only tested.
 - If a converter's last record says when it was found gone or dead, it also counts from its last sample alive until then, with that processor time. It counts at no other age.
-- A converter completes only if its last record says that it exited. It never completes if its process id is listed as killed, either with no time or with one between its start and its last sample. Reading the list, and the five minutes' leeway, are only tested.
+- A converter completes only if its last record says that it exited. It never completes if its process id is listed as killed, either with no time or with one between its start and its last sample. Reading the list, the five minutes' leeway, and that a kill applies to no other converter are only tested.
 - Each converter is in just one group, by the program and the input size of its first record. A group has all that was watched of its converters and nothing else, and its oldest age is the greatest at which one of them was seen alive. The boundaries between sizes are only tested.
 - In any log, listing more kills changes no group's count of the watched at any age, never raises a chance of completing, and never turns an unknown one into a number. It changes no converter's processor time.
 
