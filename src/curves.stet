@@ -205,18 +205,17 @@ pub fn Curve.best(evidence: Evidence) -> Curve? {
       reached == 0s
     }
 
+    // No run of the ages so far has more completions than the best curve.
     invariant most == completions_on(evidence.stretches, best)
     invariant has_most_completions(evidence.stretches, most, reached)
 
     curve = Curve.from_age(evidence, start)
     prove evidence.next_change(start) is some(next) and evidence.watched_at(next) > 0
     prove start < curve.end()
-    prove every stretch in evidence.stretches { stretch.to < start or start <= stretch.from }
     prove every stretch in evidence.stretches {
       stretch.to <= curve.end() or curve.end() < stretch.from
     }
 
-    prove is_whole_curve(evidence.stretches, curve)
     proof most_completions_so_far(evidence.stretches, most, reached, start, curve.end())
     reached = curve.end()
     if best is not none and most >= curve.completions() { continue }
@@ -224,7 +223,6 @@ pub fn Curve.best(evidence: Evidence) -> Curve? {
     best = curve
   }
 
-  prove every stretch in evidence.stretches { stretch.to <= reached }
   proof most_completions_of_all(evidence.stretches, most, reached)
 
   best

@@ -232,7 +232,6 @@ pub fn History.groups(self, kills: Kills) -> List<Group> {
     groups.push(Group { program, size, counts, evidence: Evidence.new(stretches), oldest_alive })
   }
 
-  prove groups.size == all.size
   prove every converter in @converters() {
     groups.count(group => belongs(converter, group.program, group.size)) == 1
   } by {
@@ -240,12 +239,6 @@ pub fn History.groups(self, kills: Kills) -> List<Group> {
     prove all.has(key)
     if all.position(key) is some(at) {
       prove every i, each in groups { belongs(converter, each.program, each.size) == (i == at) }
-      count_differs_at(
-        groups,
-        at,
-        group => belongs(converter, group.program, group.size),
-        _ => false,
-      )
     }
   }
 

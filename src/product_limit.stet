@@ -119,8 +119,6 @@ proof fn most_completions_so_far(
         completions_in(stretches, from, to) <= max(most, completions_in(stretches, start, end))
       }
     }
-  } by {
-    prove not is_watched(stretches, start)
   }
 }
 
