@@ -25,7 +25,8 @@
 
 ## Other rules
 - A program is named by its file name. A process matches if it runs that file, directly, by its `#!` line, or as the script of sh, bash, dash, python, perl, ruby, php, node or java. A jar counts if it follows `-jar` or is the whole class path. The common options of those interpreters are known, and any other is taken to be one word long.
-- A converter's descendants are its workers. Their processor time is added to its own, and they're never converters themselves. If any ends with nobody waiting for it, time that no sample saw a worker use may be missed. But a worker that was orphaned before the observer saw it looks like one.
+- A converter's descendants are its workers. Their processor time is added to its own, and they're never converters themselves. But a worker that was orphaned before the observer saw it looks like one.
+- A worker's processor time is kept when it ends. If nobody waits for it, time that no sample saw the workers use may be missed.
 - A converter keeps the program and the input size that it had when it was first seen.
 - Its input is the largest regular file among its arguments, or else a file on its standard input. With neither, its size is unknown. An argument names a file only as a path or as `-OPTION=PATH`, so not as a `file:` URL. A file doesn't count if it's empty, has been written since the converter started, or is open in the converter only for writing. Any other output, such as an old one that it hasn't yet opened, can be mistaken for its input.
 - Sizes are grouped at 100 kB, 1 MB, 10 MB and 100 MB.

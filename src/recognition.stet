@@ -88,7 +88,7 @@ fn open_only_to_write(pid: Pid) -> List<Metadata> {
 }
 
 // Times alone can't tell an output that was created at the very start from a document that was
-// saved just before it. But such an output is still empty, or is open to be written.
+// saved just before it. But such an output is usually still empty, or open to be written.
 fn size_if_input(file: Metadata, outputs: [Metadata], started: Moment) -> Size? {
   is_output = file.size == 0
     or outputs.any(output => output.is_same_file(file))
