@@ -247,3 +247,50 @@ test "one sighting is enough to outlive a timeout, if it's in the same group" wi
     expect ocr.contains(advice)
   })
 }
+
+// Moves a record's start from 09:00 to this long after it.
+fn started_later(record: Str, delay: Duration) -> Text {
+  nine = Moment.from_seconds(1_799_398_800)
+  record
+    .replace("2027-01-08T09:00:00Z", "{nine + delay}")
+    .replace(`"start_ticks":1000`, "\"start_ticks\":{1000 + delay.ms() / 10}")
+}
+
+fn batch(boot: Str, records: [Text]) -> Text {
+  "\{\"boot\":\"{boot}\",\"records\":[{records.join(",")}]}\n"
+}
+
+// Id 9 comes round again after three minutes, and 7 after an hour. Process 8 has two records.
+fn with_reused_ids(list: Str, scene: fn(), more_lines: Str = "") {
+  log = "{header}\n"
+    + batch("b", [vanished(7, 0.5, 9.5), vanished(9, 0.5, 9.5), busy(8, [0.5, 20.5], `"running"`)])
+    + batch("b", [busy(8, [20.5, 30.5], `"running"`)])
+    + batch("b", [started_later(vanished(9, 0.5, 9.5), 3m)])
+    + batch("b", [started_later(vanished(7, 0.5, 9.5), 1h)])
+    + more_lines
+  scenarios.run(main, autostart: false, files: [("log", log), ("k.csv", list)], scene)
+}
+
+test "a list with no column called time is refused" with scenarios {
+  (list, hint) = each(
+    ("pid,timestamp\n7,2027-01-08T09:00:10Z\n", " (no field matches 'timestamp')"),
+    ("pid,Time\n7,2027-01-08T09:00:10Z\n", " (no field matches 'Time')"),
+    ("pid\n7\n", ""),
+    ("pid\n", ""),
+  )
+
+  with_reused_ids(list, () => {
+    for command in ["report log", "chance log ocr --age 5s --within 10s"] {
+      expect run_command("{command} --killed k.csv")
+        == refusal("k.csv: time: there's no column with this name{hint}, on line 1")
+    }
+  })
+}
+
+test "a list's columns can come in any order, among others" with scenarios {
+  with_reused_ids("time,document,pid\n2027-01-08T09:00:10Z,a.pdf,7\n", () => {
+    expect run_command("chance log ocr --age 5s --within 10s --killed k.csv") == CommandResult {
+      stdout: "ocr, inputs of 1 MB to 10 MB: 60.0% within 10s (5 watched at this age)\n",
+    }
+  })
+}
