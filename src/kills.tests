@@ -21,3 +21,29 @@ test "a kill applies to the converter that had the id at about that time" {
   expect kills.includes(8, noon + 24h, noon + 25h)
   expect not kills.includes(9, noon - 1h, noon + 1h)
 }
+
+table Column   | heading: Str | cell: Str {
+  pid          | "pid"        | "7"
+  capital_pid  | "PID"        | "8"
+  time         | "time"       | "2027-01-08T12:00:00Z"
+  capital_time | "Time"       | "2027-01-08T13:00:00Z"
+  timestamp    | "timestamp"  | "2027-01-08T14:00:00Z"
+  document     | "document"   | "a.pdf"
+}
+
+test "whatever its columns, a list is read with its ids and its times, or is refused" (
+  drawn: List<Column>,
+  has_row: Bool,
+) {
+  columns = Set.of(drawn).keys()
+  var text = columns.map(column => column.heading).join(",") + "\n"
+  if has_row { text.add(columns.map(column => column.cell).join(",")) }
+
+  if not (columns.has(:pid) and columns.has(:time)) {
+    expect parse(text) fails _
+  } else if has_row {
+    expect parse(text) == [Kill { pid: 7, time: noon }]
+  } else {
+    expect parse(text).is_empty()
+  }
+}
