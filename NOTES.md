@@ -2,7 +2,6 @@
 
 ## Open questions
 - **Where does "listed as killed" come from?** Linux doesn't tell an onlooker how a process ended, and SPEC.md names no list. We read a CSV of process ids and times that the intake system has to supply. A kill that isn't listed nearly always looks like a completion. That includes a wrapper script whose worker is killed, and converters that a shutdown ends before it signals the observer.
-- **Should a list of kills have to give times?** We accept one without, and a column called `Time` or `timestamp` is ignored like any other. Each kill then applies to every converter that ever had its process id, with no warning. In a simulated log of 200,000 converters, 3,950 kills became 26,094. We could refuse such a list, or warn when one kill fits several converters.
 - **Has a converter completed if it exits while its workers run on?** We say yes, and stop counting their time. So a launcher that starts the real work in the background looks quick. We could wait for the last worker, but then a helper that stays behind would make its converter look hung.
 - **Is a converter that exits with an error "completed"?** We say yes: it ended by itself, and its exit code is seldom visible. That makes timeouts look costlier than they are, and never cheaper.
 - **How many lost completions are acceptable?** SPEC.md doesn't say. We allow 1%, and `--max-loss` changes it.

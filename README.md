@@ -33,10 +33,13 @@ Each command has `--help`. Part of a report on a simulated firm's converters:
     It saves 76.1% of the processor time up to age 2h, or 149.5s a document.
     Another 2.2% are still running at 2h. If they would have completed, they're lost too.
 
-**If anything kills converters, list them.** From outside, a kill nearly always looks like a completion. Pass `--killed FILE` to `report` and `chance`, with a CSV like this. Other columns are ignored, and a row with no time applies to every converter that had that process id.
+**If anything kills converters, list them.** From outside, a kill nearly always looks like a completion. Pass `--killed FILE` to `report` and `chance`, with a CSV like this. It has to have columns called exactly `pid` and `time`, or it's refused. They can come in any order, and others are ignored.
 
     pid,time
     4711,2027-01-08T09:30:00+01:00
+    4712,
+
+To list a kill whose time isn't known, leave the time blank, as for 4712. That row applies to every converter that had the process id.
 
 ## How it chooses
 The curves are Kaplan-Meier estimates, in which a converter counts only at the ages at which it was watched. A curve stops at the first age at which nothing was. A killed converter is watched for as long as it would have been if it had completed, which is up to the sample that found it gone or dead.

@@ -36,6 +36,7 @@ pub fn Kills.includes(self, pid: Pid, earliest: Moment, latest: Moment) -> Bool 
   listed.any(kill => kill.could_be_between(earliest, latest))
 }
 
+// A time may be blank, but its column has to be there, or a misnamed one would drop every time.
 pub fn parse(text: Str) -> List<Kill> {
-  csv.decode<Kill>(text, ',', csv.RecordOptions { allow_missing: ["time"], trim_cells: true })
+  csv.decode<Kill>(text, ',', csv.RecordOptions { trim_cells: true })
 }

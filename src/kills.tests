@@ -3,12 +3,13 @@ const noon = Moment.from_seconds(1_799_409_600)  // 2027-01-08T12:00:00Z
 test "reads ids, with or without times, and ignores other columns" {
   expect parse("pid,time,document\n7,2027-01-08T13:00:00+01:00,a.pdf\n 8 ,,b.pdf\n")
     == [Kill { pid: 7, time: noon }, Kill { pid: 8, time: none }]
-  expect parse("pid\n7\n") == [Kill { pid: 7, time: none }]
+  expect parse("pid, time\n7, \n") == [Kill { pid: 7, time: none }]
   expect parse("pid,time\n").is_empty()
 }
 
 test "a list that can't be understood is refused, since a skipped kill would be a completion" {
-  text = each("7\n", "7\n8\n", "id\n7\n", "pid\nseven\n", "pid\n0\n", "pid,time\n7,noon\n")
+  text =
+    each("7\n", "7\n8\n", "id\n7\n", "pid,time\nseven,\n", "pid,time\n0,\n", "pid,time\n7,noon\n")
   expect parse(text) fails _
 }
 

@@ -81,7 +81,7 @@ test "files that can't be used are refused" with scenarios {
     expect run_command("report log --killed none") == refusal("none: no such file or folder")
     expect run_command("report killed") == refusal("killed isn't a log that too-long wrote")
 
-    write_file("killed", "pid\nseven\n")
+    write_file("killed", "pid,time\nseven,\n")
     expect run_command("report log --killed killed")
       == refusal("killed: pid: must be a whole number, on line 2")
 

@@ -102,14 +102,14 @@ def check_estimates(working, working_after):
 
 def check_late_kills():
     """Only hung converters are killed, long after the rest have completed."""
-    converters, kills = [], ["pid"]
+    converters, kills = [], ["pid,time"]
     for pid in range(1, COUNT + 1):
         start = start_of(pid)
         is_hung = random.random() < HUNG_SHARE
         life = HUNG_SECONDS if is_hung else random.expovariate(1 / MEAN_SECONDS)
         converters.append(Converter(pid, start, start + life, "exited"))
         if is_hung:
-            kills.append(str(pid))
+            kills.append(f"{pid},")
 
     write_files(converters, kills)
     check_estimates(
