@@ -294,3 +294,43 @@ test "a list's columns can come in any order, among others" with scenarios {
     }
   })
 }
+
+test "kills that fit several converters are pointed out, and apply to them all" with scenarios {
+  (rows, warning, counts, share) = each(
+    ("7,\n", "1 listed kill", "2 completed, 2 killed", "40.0%"),
+    ("7,\n7,\n", "2 listed kills", "2 completed, 2 killed", "40.0%"),
+    ("9,2027-01-08T09:00:10Z\n7,\n", "2 listed kills", "0 completed, 4 killed", "0%"),
+  )
+
+  stderr = "too-long: more than one converter in the log fits {warning}\n"
+  with_reused_ids("pid,time\n{rows}", () => {
+    reported = run_command("report log --killed k.csv")
+    expect reported.exit_code == 0 and reported.stdout.contains(counts)
+    expect reported.stderr == stderr
+    expect run_command("chance log ocr --age 5s --within 10s --killed k.csv") == CommandResult {
+      stdout: "ocr, inputs of 1 MB to 10 MB: {share} within 10s (5 watched at this age)\n",
+      stderr,
+    }
+  })
+}
+
+test "the warning about kills that fit several follows the one about those that fit none"
+    with scenarios {
+  with_reused_ids("pid,time\n7,\n8,\n55,\n", () => {
+    expect run_command("chance log ocr --age 5s --within 10s --killed k.csv") == CommandResult {
+      stdout: "ocr, inputs of 1 MB to 10 MB: 40.0% within 10s (5 watched at this age)\n",
+      stderr: "too-long: no converter in the log fits 1 listed kill\n"
+        + "too-long: more than one converter in the log fits 1 listed kill\n",
+    }
+  })
+}
+
+test "a kill's other converter may have another program and boot" with scenarios {
+  other = vanished(8, 0.5, 9.5).replace("ocr", "xl").replace("T09:", "T15:")
+  with_reused_ids("pid,time\n8,\n", more_lines: batch("c", [other]), scene: () => {
+    expect run_command("chance log ocr --age 5s --within 10s --killed k.csv") == CommandResult {
+      stdout: "ocr, inputs of 1 MB to 10 MB: 80.0% within 10s (5 watched at this age)\n",
+      stderr: "too-long: more than one converter in the log fits 1 listed kill\n",
+    }
+  })
+}
