@@ -248,9 +248,10 @@ test "one sighting is enough to outlive a timeout, if it's in the same group" wi
   })
 }
 
+const nine = Moment.from_seconds(1_799_398_800)  // 2027-01-08T09:00:00Z
+
 // Moves a record's start from 09:00 to this long after it.
 fn started_later(record: Str, delay: Duration) -> Text {
-  nine = Moment.from_seconds(1_799_398_800)
   record
     .replace("2027-01-08T09:00:00Z", "{nine + delay}")
     .replace(`"start_ticks":1000`, "\"start_ticks\":{1000 + delay.ms() / 10}")
@@ -332,5 +333,73 @@ test "a kill's other converter may have another program and boot" with scenarios
       stdout: "ocr, inputs of 1 MB to 10 MB: 80.0% within 10s (5 watched at this age)\n",
       stderr: "too-long: more than one converter in the log fits 1 listed kill\n",
     }
+  })
+}
+
+// With so few ids and times, a kill often fits several converters, or just misses one.
+type FewPids = Int where 1 <= it <= 2
+type FiveMinutes = Int where 0 <= it <= 4
+
+data Row { pid: FewPids, time: FiveMinutes? }
+
+// It's found gone after five minutes, and has two records.
+data Run { pid: FewPids, start: FiveMinutes, is_ocr: Bool, is_large: Bool, is_first_boot: Bool }
+
+fn idle_at(age: Duration) -> Reading { Reading { age, processor: 0s } }
+
+fn Run.lines(self, start_ticks: Size) -> Text {
+  first = Record {
+    process: ProcessKey { pid: @pid, start_ticks },
+    started: nine + @start * 5m,
+    program: if @is_ocr { "ocr" } else { "pdf" },
+    input_bytes: if @is_large { 2_000_000 } else { 500 },
+    readings: [idle_at(1s), idle_at(1m)],
+    ending: :running,
+  }
+
+  second = Record { ..first, readings: [idle_at(1m)], ending: :exited(idle_at(5m)) }
+  boot = if @is_first_boot { "a" } else { "b" }
+  Batch { boot, records: [first] }.line() + Batch { boot, records: [second] }.line()
+}
+
+fn Row.fits(self, run: Run) -> Bool {
+  if @pid != run.pid { return false }
+  time = @time else return true
+  run.start - 1 <= time <= run.start + 2
+}
+
+fn Row.line(self) -> Text {
+  time = @time else return "{@pid},\n"
+  "{@pid},{nine + time * 5m}\n"
+}
+
+fn warning_of(converters: Str, rows: Size) -> Text {
+  match rows {
+    0 => ""
+    1 => "too-long: {converters} in the log fits 1 listed kill\n"
+    else => "too-long: {converters} in the log fits {rows} listed kills\n"
+  }
+}
+
+test "every row of a list takes away just one completion, or is counted in a warning" (
+  runs: List<Run>,
+  rows: List<Row>,
+) with scenarios {
+  log = "{header}\n" + List.filled_by(runs.size, number => runs[number].lines(number)).join("")
+  list = "pid,time\n" + rows.map(row => row.line()).join("")
+  fitted = rows.map(row => runs.count(run => row.fits(run)))
+
+  scenarios.run(main, autostart: false, files: [("log", log), ("killed", list)], () => {
+    result = run_command("report log --killed killed")
+    expect result.exit_code == 0
+    expect result.stderr
+      == warning_of("no converter", fitted.count(count => count == 0))
+        + warning_of("more than one converter", fitted.count(count => count > 1))
+
+    completed = result.stdout.lines().filter_map(text => {
+      (try text.cut_text(" completed, ").0.cut_text(": ").1).to_int()
+    })
+
+    expect completed.sum() == runs.count(run => not rows.any(row => row.fits(run)))
   })
 }
