@@ -12,7 +12,7 @@
 
 ## What must always hold
 1. A converter that's still running never counts as completed.
-2. A converter that's listed as killed never counts as completed.
+2. A converter that's listed as killed never counts as completed, even where its row fits others too.
 3. A survival curve never rises.
 4. A converter counts only at the ages at which it was watched, so never before it was first seen.
 5. No timeout is recommended beyond the ages that the evidence covers.
@@ -21,6 +21,7 @@
 8. Listing a converter as killed takes away its completion, and never changes how many were watched at any age.
 9. Listing a converter as killed never raises a chance of completing.
 10. No timeout is recommended at an age that no converter was seen to outlive.
+11. A kill never applies to several converters without a warning.
 
 ## Other rules
 - A program is named by its file name. A process matches if it runs that file, directly, by its `#!` line, or as the script of sh, bash, dash, python, perl, ruby, php, node or java. A jar counts if it follows `-jar` or is the whole class path. The common options of those interpreters are known, and any other is taken to be one word long.
@@ -36,7 +37,7 @@
 - A killed converter counts as watched, and its processor time counts, up to the sample that found it gone or dead, just as if it had completed. It doesn't complete there. The estimate assumes that it would have gone on like the others of its age.
 - A converter that no sample found gone or dead counts only up to the last sample that found it alive, even if it's listed. So does one that died of a signal, if an older log doesn't say when it was found.
 - A timeout that no converter of the group was seen alive beyond keeps its row in the table, but counts as not known to keep within the allowed loss. Any sighting at a greater age will do, even a single one or one beyond a gap.
-- A listed kill applies to any converter that had its process id within five minutes of that time. Kills that fit no converter get a warning. A list that can't be read, or has no header, is refused.
+- A listed kill applies to any converter that had its process id within five minutes of that time. Kills that fit no converter get a warning, before the one about kills that fit several. Both count rows, so a repeated row counts again, and a converter with several records is one converter. A list that can't be read, or has no header, is refused.
 - If two samples are more than two intervals and two seconds apart, the time between them wasn't watched, and a converter that vanished in it counts as left running.
 - If gaps split a group's evidence, the report shows the curve with the most completions. `chance` can use any of them.
 - A crash loses what was seen since the last save. A damaged line of the log is skipped with a warning, and a log that covers the same ages of a converter twice is refused.

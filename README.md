@@ -39,7 +39,9 @@ Each command has `--help`. Part of a report on a simulated firm's converters:
     4711,2027-01-08T09:30:00+01:00
     4712,
 
-To list a kill whose time isn't known, leave the time blank, as for 4712. That row applies to every converter that had the process id.
+To list a kill whose time isn't known, leave the time blank, as for 4712. That row applies to every converter that had the process id. Ids come round again, so a row can fit several converters, even with a time. They all count as killed, and standard error says how many such rows there are, going by the whole log, whichever program or size you asked about:
+
+    too-long: more than one converter in the log fits 2 listed kills
 
 ## How it chooses
 The curves are Kaplan-Meier estimates, in which a converter counts only at the ages at which it was watched. A curve stops at the first age at which nothing was. A killed converter is watched for as long as it would have been if it had completed, which is up to the sample that found it gone or dead.

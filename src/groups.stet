@@ -6,7 +6,7 @@ import ./converters { Converter, takes_in }
 import ./curves { chance_of_completing }
 import ./evidence { Evidence, Stretch }
 import ./kills { Kill, Kills }
-import ./records { Batch, ProcessKey }
+import ./records { Batch, Pid, ProcessKey }
 
 pub table SizeClass | label: Str {
   tiny              | "inputs under 100 kB"
@@ -246,15 +246,45 @@ pub fn History.groups(self, kills: Kills) -> List<Group> {
   groups
 }
 
-// Counts the kills that fit no converter. If there are many, the list's times are probably wrong.
-pub fn History.count_unmatched(self, kills: Kills) -> Size {
-  var unmatched = copy kills.by_pid
+// How many rows of a list don't fit just one converter.
+pub data Misfits {
+  unmatched: Size = 0,  // These fit none. If there are many, the list's times are probably wrong.
+  ambiguous: Size = 0,  // These fit several, so they may take away real completions.
+}
+
+// The wall clock's times between which one converter may have been alive.
+data Span { earliest: Moment, latest: Moment }
+
+fn Span.fits(self, kill: Kill) -> Bool { kill.could_be_between(@earliest, @latest) }
+
+// Returns a span for each converter whose process id is listed.
+fn History.spans_by_pid(self, kills: Kills) -> Map<Pid, List<Span>> {
+  var spans = Map<Pid, List<Span>>()
   for _, known in @by_boot {
     for _, converter in known {
-      edit listed = unmatched.get(converter.pid) else continue
-      listed.retain(kill => not kill.could_be_between(converter.earliest, converter.latest))
+      if not kills.by_pid.has(converter.pid) { continue }
+      span = Span { earliest: converter.earliest, latest: converter.latest }
+      spans.get_or_insert(converter.pid, []).push(span)
     }
   }
 
-  unmatched.values().sum(listed => listed.size)
+  spans
+}
+
+pub fn History.count_misfits(self, kills: Kills) -> Misfits {
+  spans_by_pid = @spans_by_pid(kills)
+  var misfits = Misfits {}
+  for pid, listed in kills.by_pid {
+    spans = spans_by_pid.get(pid) else []
+    for kill in listed {
+      first = spans.find_where(span => span.fits(kill))
+      if first is none {
+        misfits.unmatched += 1
+      } else if first != spans.find_last_where(span => span.fits(kill)) {
+        misfits.ambiguous += 1
+      }
+    }
+  }
+
+  misfits
 }

@@ -50,5 +50,5 @@ test "an id that's reused, or that comes again after a reboot, is another conver
 
   kills = Kills.of([Kill { pid: 1, time: noon + 1h }, Kill { pid: 1, time: noon + 2h }])
   expect history.groups(kills)[0].counts == Counts { completed: 1, killed: 1, left_running: 1 }
-  expect history.count_unmatched(kills) == 1
+  expect history.count_misfits(kills) == Misfits { unmatched: 1, ambiguous: 0 }
 }

@@ -93,6 +93,10 @@ fn load_kills(file: cli.File?) -> Kills {
   Kills.of(kills.parse(text) catch e { fail Stop { message: "{named.text()}: {e}" } })
 }
 
+fn warn_of_kills(converters: Str, count: Size) {
+  warn("{converters} in the log fits {count.with_noun("listed kill", "listed kills")}")
+}
+
 fn load_groups(log: cli.File, killed: cli.File?) -> List<Group> {
   // The list is read last, so that it has the kill of any converter that the log says has gone.
   history = log_file.load(log.path(), line_number => {
@@ -103,10 +107,9 @@ fn load_groups(log: cli.File, killed: cli.File?) -> List<Group> {
 
   listed = load_kills(killed)
 
-  unmatched = history.count_unmatched(listed)
-  if unmatched > 0 {
-    warn("no converter in the log fits {unmatched.with_noun("listed kill", "listed kills")}")
-  }
+  misfits = history.count_misfits(listed)
+  if misfits.unmatched > 0 { warn_of_kills("no converter", misfits.unmatched) }
+  if misfits.ambiguous > 0 { warn_of_kills("more than one converter", misfits.ambiguous) }
 
   history.groups(listed)
 }
