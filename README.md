@@ -61,7 +61,8 @@ Converters that outlast the evidence count as lost completions, unless they can 
 **From the log to the groups**
 - Each record that's read goes to the converter with its boot and its process, and to no other. A converter counts between each record's readings, at no age twice, and at none before its first reading. Reading the log's lines is only tested.
 - If a converter's last record says when it was found gone or dead, it also counts from its last sample alive until then, with that processor time. It counts at no other age.
-- A converter completes only if its last record says that it exited. It never completes if its process id is listed as killed, either with no time or with one between its start and its last sample. Reading the list, the five minutes' leeway, and that a kill applies to no other converter are only tested.
+- A converter completes only if its last record says that it exited. It never completes if its process id is listed as killed, either with no time or with one between its start and its last sample, whatever other converters the row fits. Reading the list, the five minutes' leeway, and that a kill applies to no other converter are only tested.
+- If a row of the list fits more than one converter in the log, a warning is written before the list is applied to the groups. The warning's wording and its count are only tested, and so is which converters a row fits.
 - Each converter is in just one group, by the program and the input size of its first record. A group has all that was watched of its converters and nothing else, and its oldest age is the greatest at which one of them was seen alive. The boundaries between sizes are only tested.
 - In any log, listing more kills changes no group's count of the watched at any age, never raises a chance of completing, and never turns an unknown one into a number. It changes no converter's processor time.
 
@@ -76,7 +77,7 @@ Converters that outlast the evidence count as lost completions, unless they can 
 - If a timeout is recommended, a converter was watched at that age and just beyond it, and it's below the group's oldest age. The curve falls by no more than `--max-loss` after it, and stands no higher there than `--max-loss` and `--max-stuck` together. These are facts about the estimate, and not promises about future documents.
 - If a recommended timeout is said to lose nothing, no converter was seen to complete between it and the curve's end, and the curve ends above 0%.
 
-The proofs stop short of the commands. That `report` and `chance` pass on the right list, group and limits, and print the answers that they get, is only tested.
+But for that warning about kills, the proofs stop short of the commands. That `report` and `chance` pass on the right list, group and limits, and print the answers that they get, is only tested.
 
 ## What's only tested
 Everything else is, including reading /proc, recognizing converters and their inputs, the log's format, processor time, and the printed text. The tests compare the estimates with slow models, a published curve, and three simulations whose true lifetimes are known. In one, only hung converters are killed. In the other two, kills and completions fall at the same ages, and in one of those the observer stalls or crashes every few samples. In all three, a kill says nothing about when a converter of that age would have completed, as the estimate assumes. The tests also stop the observer by signals, kills and power cuts, end converters in the middle of a sample, and run it against real processes.

@@ -257,11 +257,28 @@ data Span { earliest: Moment, latest: Moment }
 
 fn Span.fits(self, kill: Kill) -> Bool { kill.could_be_between(@earliest, @latest) }
 
+spec fn spans_of(converters: [Converter], pid: Pid) -> [Span] {
+  converters
+    .filter(converter => converter.pid == pid)
+    .map(converter => Span { earliest: converter.earliest, latest: converter.latest })
+}
+
 // Returns a span for each converter whose process id is listed.
 fn History.spans_by_pid(self, kills: Kills) -> Map<Pid, List<Span>> {
+  claim every pid, _ in kills.by_pid { (result.get(pid) else []) == spans_of(@converters(), pid) }
+
   var spans = Map<Pid, List<Span>>()
+  spec var done: [Converter] = []
   for _, known in @by_boot {
+    invariant every pid, _ in kills.by_pid { (spans.get(pid) else []) == spans_of(done, pid) }
+    invariant done
+      == @by_boot.values()[..@by_boot.size - _rest.size()].flat_map(each => each.values())
+
+    spec earlier = done
     for _, converter in known {
+      invariant done == earlier + known.values()[..known.size - _rest.size()]
+
+      spec done = done + [converter]
       if not kills.by_pid.has(converter.pid) { continue }
       span = Span { earliest: converter.earliest, latest: converter.latest }
       spans.get_or_insert(converter.pid, []).push(span)
@@ -271,12 +288,33 @@ fn History.spans_by_pid(self, kills: Kills) -> Map<Pid, List<Span>> {
   spans
 }
 
+spec fn History.count_fitting(self, pid: Pid, kill: Kill) -> Int {
+  @converters().count(each => each.pid == pid and kill.could_be_between(each.earliest, each.latest))
+}
+
+pub spec fn History.has_ambiguous(self, kills: Kills) -> Bool {
+  any pid, listed in kills.by_pid {
+    any kill in listed { @count_fitting(pid, kill) > 1 }
+  }
+}
+
 pub fn History.count_misfits(self, kills: Kills) -> Misfits {
+  claim (result.ambiguous > 0) == @has_ambiguous(kills)
+
   spans_by_pid = @spans_by_pid(kills)
   var misfits = Misfits {}
   for pid, listed in kills.by_pid {
+    invariant (misfits.ambiguous > 0) == any done, rows in kills.by_pid {
+      not _rest.has(done) and any row in rows { @count_fitting(done, row) > 1 }
+    }
+
     spans = spans_by_pid.get(pid) else []
-    for kill in listed {
+    spec had_one = misfits.ambiguous > 0
+    for at, kill in listed {
+      invariant (misfits.ambiguous > 0)
+        == (had_one or any row in listed[..at] { @count_fitting(pid, row) > 1 })
+
+      prove spans.count(span => span.fits(kill)) == @count_fitting(pid, kill)
       first = spans.find_where(span => span.fits(kill))
       if first is none {
         misfits.unmatched += 1

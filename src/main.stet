@@ -5,7 +5,7 @@ import io
 import settings
 import system
 import ./curves { Chance, certain }
-import ./groups { Group, size_class }
+import ./groups { Group, History, size_class }
 import ./kills { Kills }
 import ./log_file { LogError }
 import ./report
@@ -93,7 +93,14 @@ fn load_kills(file: cli.File?) -> Kills {
   Kills.of(kills.parse(text) catch e { fail Stop { message: "{named.text()}: {e}" } })
 }
 
+// A kill never applies to several converters without a warning, in any command.
+claim before History.groups(history, listed) {
+  if history.has_ambiguous(listed) { warn_of_kills("more than one converter", _) returned _ }
+}
+
 fn warn_of_kills(converters: Str, count: Size) {
+  claim Log.line called
+
   warn("{converters} in the log fits {count.with_noun("listed kill", "listed kills")}")
 }
 
