@@ -1,14 +1,7 @@
 # Notes
 
 ## Open questions
-- **Where does "listed as killed" come from?** Linux doesn't tell an onlooker how a process ended, and SPEC.md names no list. We read a CSV of process ids and times that the intake system has to supply. A kill that isn't listed nearly always looks like a completion. That includes a wrapper script whose worker is killed, and converters that a shutdown ends before it signals the observer.
-- **Has a converter completed if it exits while its workers run on?** We say yes, and stop counting their time. So a launcher that starts the real work in the background looks quick. We could wait for the last worker, but then a helper that stays behind would make its converter look hung.
-- **Is a converter that exits with an error "completed"?** We say yes: it ended by itself, and its exit code is seldom visible. That makes timeouts look costlier than they are, and never cheaper.
-- **How many lost completions are acceptable?** SPEC.md doesn't say. We allow 1%, and `--max-loss` changes it.
-- **Would the converters that outlast the evidence ever have completed?** Nobody can know. We count them as lost completions unless they have been watched long enough to be called stuck. README.md has the rule. It can mislead where the intake system already kills at a short limit: if 4% need 90s and are killed at 60s, and the rest need under 15s, we recommend 20s, and say that those 4% may be lost too. `--max-stuck 0` turns the assumption off.
-- **Should one completion at the very end take a curve to 0%?** Converters that are killed at a limit are found gone over the next interval, so the last ages have very few watched. If the last one found is a completion, the curve falls to 0% there, and `chance` says 100%. It's rare with many kills, and likelier with few kills or a long `--every`. With nine kills and then one completion, it says "100% within 1m (10 watched at this age)". We leave the estimate as it is, though we could call it unknown once very few are watched.
-- **Should `chance` answer about less time than one interval?** We answer, since the log doesn't record the interval. But completions are dated late, so with `--every 1m`, converters that all take 20s have a 0% chance of completing between 10s and 40s.
-- **What if a curve falls to 0% at the very age at which others were first seen?** It goes on at 0%, so those others have no weight. We leave the curve as it is, but recommend no timeout on that part of it, since it can't say how many of them would be lost.
+None.
 
 ## What must always hold
 1. A converter that's still running never counts as completed.
@@ -26,16 +19,21 @@
 ## Other rules
 - A program is named by its file name. A process matches if it runs that file, directly, by its `#!` line, or as the script of sh, bash, dash, python, perl, ruby, php, node or java. A jar counts if it follows `-jar` or is the whole class path. The common options of those interpreters are known, and any other is taken to be one word long.
 - A converter's descendants are its workers. Their processor time is added to its own, and they're never converters themselves. But a worker that was orphaned before the observer saw it looks like one.
+- A converter that exits has completed, even with an error, or while its workers run on. Their time stops counting then.
 - A worker's processor time is kept when it ends. If nobody waits for it, time that no sample saw the workers use may be missed.
 - A converter keeps the program and the input size that it had when it was first seen.
-- Its input is the largest regular file among its arguments, or else a file on its standard input. With neither, its size is unknown. An argument names a file only as a path or as `-OPTION=PATH`, so not as a `file:` URL. A file doesn't count if it's empty, has been written since the converter started, or is open in the converter only for writing. Any other output, such as an old one that it hasn't yet opened, can be mistaken for its input.
+- Its input is the largest regular file among its arguments, or else a file on its standard input. With neither, its size is unknown, and so is an empty document's. An argument names a file only as a path or as `-OPTION=PATH`, so not as a `file:` URL. A file doesn't count if it's empty, has been written since the converter started, or is open in the converter only for writing. Any other output, such as an old one that it hasn't yet opened, can be mistaken for its input.
 - Sizes are grouped at 100 kB, 1 MB, 10 MB and 100 MB.
 - A converter that starts and ends between two samples is never seen, so shares are of those that lived long enough to be. Processor time before its first sample, or after its last, may be missed.
 - A completion is dated to the sample that found the converter gone, so it's up to one interval late, or more if that sample was late too. Samples run late when thousands of short-lived converters run at once. A sample has one instant, for those that it finds alive and those that it finds ended.
+- `chance` answers even about less time than one interval, since the log doesn't record the interval.
 - A sample isn't used if a signal to stop comes before it's finished, since a shutdown ends the converters too.
-- A converter that's caught as a zombie after dying of a signal counts as killed, even if it isn't listed.
+- The intake system has to supply the list of kills. A converter that's caught as a zombie after dying of a signal counts as killed, even if it isn't listed. Any other that's found gone and isn't listed counts as completed.
 - A killed converter counts as watched, and its processor time counts, up to the sample that found it gone or dead, just as if it had completed. It doesn't complete there. The estimate assumes that it would have gone on like the others of its age.
 - A converter that no sample found gone or dead counts only up to the last sample that found it alive, even if it's listed. So does one that died of a signal, if an older log doesn't say when it was found.
+- By default, a timeout may lose the completions of 1% of documents, and up to 5% may be called stuck, even where they were killed at a short limit.
+- If the only converter watched at an age completes there, the curve falls to 0% and `chance` says 100%, however many were killed or left running before it.
+- A curve that falls to 0% at the very age at which others were first seen goes on at 0%, so those others have no weight.
 - A timeout that no converter of the group was seen alive beyond keeps its row in the table, but counts as not known to keep within the allowed loss. Any sighting at a greater age will do, even a single one or one beyond a gap.
 - A listed kill applies to any converter that had its process id within five minutes of that time. Kills that fit no converter get a warning, before the one about kills that fit several. Both count rows, so a repeated row counts again, and a converter with several records is one converter. A list that can't be read, or has no header, is refused.
 - If two samples are more than two intervals and two seconds apart, the time between them wasn't watched, and a converter that vanished in it counts as left running.
