@@ -50,6 +50,17 @@ It recommends the shortest round timeout that lies inside the curve, is below an
 
 Converters that outlast the evidence count as lost completions, unless they can be called stuck. For that, they have to be at most 5% of all (`--max-stuck`), five converters have to have been watched at twice the timeout's age, and no older one may have been seen to complete. With `--max-stuck 0`, none is ever called stuck.
 
+## Where it can mislead
+- **These look like completions:**
+  - An error exit. To keep it from counting as one, put it in the list of kills.
+  - A wrapper whose worker was killed. List the wrapper's process id, and not the worker's.
+  - A launcher that leaves its work running. Watch the program that does the work instead.
+  - A converter that a shutdown ends before the observer. Stop the observer first.
+- **A worker that was orphaned before the observer started looks like a converter.** Start the observer before the intake system, and leave it running.
+- **Where the intake system kills at a short limit, slow documents can be called stuck.** If 4% need 90s and are killed at 60s, it may recommend 20s. `--max-stuck 0` prevents that.
+- **A chance of 100% can rest on the last converter watched.** Nine kills and then one completion give 100%. The count that `chance` prints is for `--age`, so look in the report for how many were watched where the evidence ends.
+- **Ends are dated up to one interval late,** and later with thousands of converters at once. Keep `--every` well below a usual lifetime, and below `--within`.
+
 ## What's proved
 **Watching and stopping**
 - A process that a sample shows alive, or couldn't read, isn't recorded as having exited or died.
