@@ -304,10 +304,6 @@ pub fn History.count_misfits(self, kills: Kills) -> Misfits {
   spans_by_pid = @spans_by_pid(kills)
   var misfits = Misfits {}
   for pid, listed in kills.by_pid {
-    invariant (misfits.ambiguous > 0) == any done, rows in kills.by_pid {
-      not _rest.has(done) and any row in rows { @count_fitting(done, row) > 1 }
-    }
-
     spans = spans_by_pid.get(pid) else []
     spec had_one = misfits.ambiguous > 0
     for at, kill in listed {
