@@ -15,6 +15,9 @@ None.
 9. Listing a converter as killed never raises a chance of completing.
 10. No timeout is recommended at an age that no converter was seen to outlive.
 11. A kill never applies to several converters without a warning.
+12. A converter is overdue just when it's older than the timeout that `report` recommends for its own group, given the same log, list and limits.
+13. `--overdue` names only overdue converters and their workers, each once, and never a process that merely has a logged converter's id.
+14. `running` signals no process and changes no file.
 
 ## Other rules
 - A program is named by its file name. A process matches if it runs that file, directly, by its `#!` line, or as the script of sh, bash, dash, python, perl, ruby, php, node or java. A jar counts if it follows `-jar` or is the whole class path. The common options of those interpreters are known, and any other is taken to be one word long.
@@ -40,4 +43,8 @@ None.
 - If gaps split a group's evidence, the report shows the curve with the most completions. `chance` can use any of them.
 - A crash loses what was seen since the last save. A damaged line of the log is skipped with a warning, and a log that covers the same ages of a converter twice is refused.
 - One observer writes to a log at a time. It stops with an error if the log is moved or can't be written.
-- The exit code is 2 for a wrong command line, 1 for any other failure, and otherwise 0, even if there's no timeout to recommend.
+- `running` looks at the processes once, after it has read the log and the list and worked out the timeouts. A converter's workers are its descendants at that moment, even one that the log has as a converter. Its processor time is what it and they show then, and not what the log says.
+- If a process that isn't in the log fits two of the log's programs, as a script and its interpreter, `running` takes it for the script.
+- `running` goes by a converter's exact age, which its table rounds down. So one that's shown as 2s old can be overdue at 2s.
+- If the log has no converters, `running` still refuses any program that's named, and `--overdue` prints nothing.
+- The exit code is 2 for a wrong command line, 1 for any other failure, and otherwise 0, even if there's no timeout to recommend or a converter is overdue.
