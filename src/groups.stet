@@ -57,6 +57,10 @@ spec fn History.find(self, boot: Text, key: ProcessKey) -> Converter? {
   (try @by_boot.get(boot)).get(key)
 }
 
+pub fn History.converter(self, boot: Text, key: ProcessKey) -> read Converter? {
+  (try @by_boot.get(boot)).get(key)
+}
+
 pub fn History.add(edit self, batch: Batch) {
   // Each record goes to the converter with its boot and its process, and to no other.
   claim if succeeds {

@@ -17,17 +17,31 @@ const start_error = 20ms
 
 // Returns none if the process runs none of these programs, or if its command can't be read.
 pub fn identify(status: Status, started: Moment, programs: [Text]) -> Identity? {
-  pid = status.key.pid
-  command = io.read("/proc/{pid}/cmdline") catch _ { return none }
-  if command.is_empty() { return none }  // It's a kernel thread, or is starting or ending.
-
-  words = (command.strip_suffix("\0") else command).split('\0').map(system.decode_file_name)
+  words = try command_of(status.key.pid)
   for program in programs {
-    position = position_of(program, status.name, words) else continue
-    return Identity { program, input_bytes: input_size(pid, words[position + 1..], started) }
+    if identify_as(program, status, words, started) is some(identity) { return identity }
   }
 
   none
+}
+
+// The same, for a log's programs, whose order on the observer's command line isn't known. If it has
+// both a script and its interpreter, the script came first, or it would never have been recorded.
+pub fn identify_among(status: Status, started: Moment, programs: [Text]) -> Identity? {
+  words = try command_of(status.key.pid)
+  program = try programs.max_by(program => position_of(program, status.name, words) else -1)
+  identify_as(program, status, words, started)
+}
+
+fn command_of(pid: Pid) -> List<Text>? {
+  command = io.read("/proc/{pid}/cmdline") catch _ { return none }
+  if command.is_empty() { return none }  // It's a kernel thread, or is starting or ending.
+  (command.strip_suffix("\0") else command).split('\0').map(system.decode_file_name)
+}
+
+fn identify_as(program: Str, status: Status, words: [Text], started: Moment) -> Identity? {
+  position = try position_of(program, status.name, words)
+  Identity { program, input_bytes: input_size(status.key.pid, words[position + 1..], started) }
 }
 
 fn file_name(path: Str) -> Str { path.cut_last('/').1 else path }

@@ -119,6 +119,15 @@ test "the input is the largest file among the arguments, or else standard input"
   expect identify_command("") is none and identify_command("cat in ") is none
 }
 
+test "among a log's programs, a script comes before its interpreter" {
+  key = ProcessKey { pid: 7, start_ticks: 0 }
+  status = Status { key, name: "sh", parent: 1, state: :alive, processor: 0s }
+  (command, program) = each(("sh\0ocr", "ocr"), ("sh\0other", "sh"), ("cat\0ocr", "neither"))
+  Fs.files["/proc/7/cmdline"] = copy command.bytes
+  programs: List<Text> = if each(true, false) { ["ocr", "sh"] } else { ["sh", "ocr"] }
+  expect (identify_among(status, Moment.epoch(), programs)?.program else "neither") == program
+}
+
 test "an output that's created at the very start isn't the input" {
   Fs.files["/proc/7/cwd/out"] = []
   Fs.files["/proc/7/fd/0"] = List.filled(500, u8(0))
