@@ -7,8 +7,10 @@ import system
 import ./curves { Chance, certain }
 import ./groups { Group, History, size_class }
 import ./kills { Kills }
+import ./live
 import ./log_file { LogError }
 import ./report
+import ./running { Timeouts }
 import ./timeouts { Policy }
 import ./watch
 
@@ -17,6 +19,7 @@ type Command =
   | watch(log: cli.File, programs: Programs, WatchOptions)  // sample converters, and add to a log
   | report(log: cli.File, ReportOptions)  // print survival curves and recommend timeouts
   | chance(log: cli.File, program: Program, ChanceOptions)  // print the chance of completing soon
+  | running(log: cli.File, programs: List<Program>, ReportOptions)  // show what's running now
 
 Command is cli.Cli
 
@@ -104,14 +107,17 @@ fn warn_of_kills(converters: Str, count: Size) {
   warn("{converters} in the log fits {count.with_noun("listed kill", "listed kills")}")
 }
 
-fn load_groups(log: cli.File, killed: cli.File?) -> List<Group> {
-  // The list is read last, so that it has the kill of any converter that the log says has gone.
-  history = log_file.load(log.path(), line_number => {
+fn load_history(log: cli.File) -> History {
+  log_file.load(log.path(), line_number => {
     warn("{log.text()}, line {line_number}: skipped, as it's incomplete or damaged")
   }) catch LogError(problem) {
     fail explain(log, problem)
   }
+}
 
+// The list is read after the log, so that it has the kill of any converter that the log says has
+// gone.
+fn load_groups(history: History, killed: cli.File?) -> List<Group> {
   listed = load_kills(killed)
 
   misfits = history.count_misfits(listed)
@@ -121,18 +127,28 @@ fn load_groups(log: cli.File, killed: cli.File?) -> List<Group> {
   history.groups(listed)
 }
 
-fn print_report(log: cli.File, options: ReportOptions) {
-  groups = load_groups(log, options.killed)
-  if groups.is_empty() { return io.write_stdout("No converters have been seen.\n") }
+const nothing_seen = "No converters have been seen.\n"
 
-  policy = Policy { max_loss: chance_of(options.max_loss), max_stuck: chance_of(options.max_stuck) }
+fn ReportOptions.policy(self) -> Policy {
+  Policy { max_loss: chance_of(@max_loss), max_stuck: chance_of(@max_stuck) }
+}
+
+fn no_runs(log: cli.File, kind: Str) -> Stop {
+  Stop { message: "{log.text()} has no runs of {kind}" }
+}
+
+fn print_report(log: cli.File, options: ReportOptions) {
+  groups = load_groups(load_history(log), options.killed)
+  if groups.is_empty() { return io.write_stdout(nothing_seen) }
+
+  policy = options.policy()
   io.write_stdout(groups.map(group => report.describe(group, policy, options.within)).join("\n\n"))
 }
 
 fn print_chance(log: cli.File, program: Program, options: ChanceOptions) {
   wanted = options.size.map(size => size_class(size.bytes))
   var lines = ""
-  for group in load_groups(log, options.killed) {
+  for group in load_groups(load_history(log), options.killed) {
     if group.program == program and (wanted is none or wanted == group.size) {
       lines.add(report.describe_chance(group, options.age, options.within))
     }
@@ -140,10 +156,28 @@ fn print_chance(log: cli.File, program: Program, options: ChanceOptions) {
 
   if lines.is_empty() {
     inputs = wanted.map(size => " with {size.label}") else ""
-    fail Stop { message: "{log.text()} has no runs of {program}{inputs}" }
+    fail no_runs(log, "{program}{inputs}")
   }
 
   io.write_stdout(lines)
+}
+
+fn print_running(log: cli.File, named: [Program], options: ReportOptions) {
+  history = load_history(log)
+  groups = load_groups(history, options.killed)
+  var programs = groups.map(group => copy group.program)
+  programs.dedup()
+  for program in named {
+    if not programs.has(program) { fail no_runs(log, program) }
+  }
+
+  if groups.is_empty() { return io.write_stdout(nothing_seen) }
+
+  // All that takes long comes before the look, so that the process ids are fresh.
+  limits = Timeouts.new(groups, options.policy())
+  var converters = live.look(history, programs)
+  converters.retain(converter => named.is_empty() or named.has(converter.program))
+  io.write_stdout(running.describe(converters, limits, groups, options.within))
 }
 
 fn run_watch(log: cli.File, programs: Programs, options: WatchOptions) {
@@ -159,6 +193,7 @@ fn run(command: Command) {
     :watch(log, programs, options) => run_watch(log, programs, options)
     :report(log, options) => print_report(log, options)
     :chance(log, program, options) => print_chance(log, program, options)
+    :running(log, programs, options) => print_running(log, programs, options)
   }
 }
 

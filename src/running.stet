@@ -1,0 +1,69 @@
+// Holds the converters that are running now against their groups' timeouts.
+
+import unicode
+import ./curves { chance_of_completing }
+import ./groups { Group, SizeClass }
+import ./live { Live }
+import ./timeouts { Policy }
+import ./wording { chance, duration }
+
+type GroupKey = (Text, SizeClass)
+
+fn key_of(converter: Live) -> GroupKey? { (copy converter.program, try converter.size) }
+
+// The timeout of each group that has one.
+pub type Timeouts { by_group: Map<GroupKey, Duration> }
+
+pub fn Timeouts.new(groups: [Group], policy: Policy) -> Timeouts {
+  var by_group = Map<GroupKey, Duration>()
+  for group in groups {
+    analysis = timeouts.analyze(group.evidence, group.oldest_alive, policy) else continue
+    if analysis.advice is :give_up(chosen) {
+      by_group[(copy group.program, group.size)] = chosen.timeout
+    }
+  }
+
+  Timeouts { by_group }
+}
+
+fn Timeouts.of(self, converter: Live) -> Duration? { @by_group.get(try key_of(converter)) }
+
+fn Timeouts.is_overdue(self, converter: Live) -> Bool {
+  @of(converter) is some(timeout) and converter.age > timeout
+}
+
+fn describe_chance(converter: Live, groups: [Group], soon: Duration) -> Text {
+  group = groups.first_where(each => {
+    each.program == converter.program and each.size == converter.size
+  }) else return "?"
+
+  chance_of_completing(group.evidence, converter.age, soon).map(chance) else "?"
+}
+
+pub fn describe(converters: [Live], limits: Timeouts, groups: [Group], soon: Duration) -> Text {
+  if converters.is_empty() { return "No converters are running.\n" }
+
+  within = "Completes within {duration(soon)}"
+  var rows: List<List<Text>> = [
+    ["Process", "Program", "Size group", "Age", "Processor time", within, "Timeout"],
+  ]
+  for converter in converters {
+    var row: List<Text> = [
+      "{converter.pid}",
+      converter.program,
+      converter.size?.label else "no group (size unknown)",
+      duration(converter.age),
+      duration(converter.processor),
+      describe_chance(converter, groups, soon),
+      limits.of(converter).map(duration) else "none",
+    ]
+
+    if limits.is_overdue(converter) { row.push("<- overdue") }
+    rows.push(row)
+  }
+
+  overdue = converters.count(converter => limits.is_overdue(converter))
+  unicode.format_table(rows, [:right, :left, :left, :right, :right, :right, :right])
+    + "\n{converters.size.with_noun("converter", "converters")} running, "
+    + "{overdue.with_commas()} overdue.\n"
+}

@@ -1,0 +1,216 @@
+// These tests run the real main on a simulated machine, whose /proc is made of ordinary files.
+
+import server/scenarios {
+  CommandResult, main_host, remove_file, run_command, start_command, wait, write_file,
+}
+import ./main
+import ./records { Batch, ProcessKey, Reading, Record, header }
+
+fn idle_at(age: Duration) -> Reading { Reading { age, processor: 0s } }
+
+fn record(pid: Int, program: Str, input_bytes: Size?, start_ticks: Size = 0) -> Record {
+  Record {
+    process: ProcessKey { pid, start_ticks },
+    started: Moment.epoch(),
+    program,
+    input_bytes,
+    readings: [idle_at(100ms), idle_at(1s)],
+    ending: :running,
+  }
+}
+
+// Ninety-five complete at 1.5s and five are still running at 6s, so the timeout is 2s.
+fn hundred(first_pid: Int, program: Str, input_bytes: Size?) -> List<Record> {
+  List.filled_by(100, index => {
+    quick = record(first_pid + index, program, input_bytes)
+    if index < 95 {
+      Record { ..quick, ending: :exited(idle_at(1.5s)) }
+    } else {
+      Record { ..quick, readings: [idle_at(100ms), idle_at(6s)] }
+    }
+  })
+}
+
+fn usual_log() -> Text {
+  records =
+    hundred(100, "conv", 2_000_000) + hundred(200, "conv", none) + hundred(300, "helper", 2_000_000)
+  "{header}\n{Batch { boot: "a", records }.line()}"
+}
+
+// The scene begins 10s after the machine booted. A command takes a few milliseconds to start.
+fn with_machine(scene: fn(), log: Str = usual_log()) {
+  files = [("/proc/sys/kernel/random/boot_id", "b\n".bytes), ("log", log.bytes)]
+  scenarios.run(main.main, autostart: false, files: files, () => {
+    wait(10s)
+    scene()
+  })
+}
+
+// It has used a tenth of a second of processor time.
+fn add_process(pid: Int, name: Str, age: Duration, parent: Int = 1, state: Str = "S") {
+  start_ticks = (10s - age).ms() / 10
+  fields = "{" 0".repeat(9)} 10{" 0".repeat(7)} {start_ticks}{" 0".repeat(30)}"
+  write_file("/proc/{pid}/stat", "{pid} ({name}) {state} {parent}{fields}\n")
+  write_file("/proc/{pid}/cmdline", "{name}\0secret.pdf\0")
+}
+
+// It's dated long ago, or it would be taken for an output.
+fn add_document(pid: Int, bytes: Size = 2_000_000) {
+  main_host().edit_disk(disk => {
+    now = replace(edit disk.time, 0)
+    disk.write_file("/proc/{pid}/cwd/secret.pdf", List.filled(bytes, u8(0)))
+    disk.time = now
+  })
+}
+
+// Returns the output below the heading, with the spaces between cells squeezed.
+fn rows(arguments: Str = "") -> List<Text> {
+  result = run_command("running log {arguments}")
+  expect result.exit_code == 0 and result.stderr == ""
+  result.stdout.lines()[1..].map(line => line.words().list().join(" "))
+}
+
+const nothing_running = CommandResult { stdout: "No converters are running.\n" }
+
+test "each converter is held against its own group" with scenarios {
+  with_machine(() => {
+    for (pid, age) in [(9, 6s), (8, 5s), (7, 4s), (6, 1s)] { add_process(pid, "conv", age) }
+    for (pid, bytes) in [(9, 2_000_000), (8, 50_000), (6, 2_000_000)] { add_document(pid, bytes) }
+    expect run_command("running log --within 1s") == CommandResult {
+      stdout: """
+        Process  Program  Size group               Age  Processor time  Completes within 1s  Timeout
+              9  conv     inputs of 1 MB to 10 MB   6s           100ms                    ?       2s  <- overdue
+              8  conv     inputs under 100 kB       5s           100ms                    ?     none
+              7  conv     no group (size unknown)   4s           100ms                    ?     none
+              6  conv     inputs of 1 MB to 10 MB   1s           100ms                95.0%       2s
+
+        4 converters running, 1 overdue.
+
+        """,
+    }
+  })
+}
+
+test "a converter is overdue only once it's older than its timeout" {
+  limits = Timeouts { by_group: Map.of_pairs([(("conv", SizeClass.medium), 2s)]) }
+  converter = Live { pid: 7, program: "conv", size: :medium, age: 2s, processor: 0s, workers: [] }
+  expect not limits.is_overdue(converter)
+  expect limits.is_overdue(Live { ..converter, age: 2001ms })
+}
+
+test "the list and the limits decide the timeout, as they do in a report" with scenarios {
+  (options, advice, ending) = each(
+    ("--max-stuck 4", "No timeout is recommended", "none"),
+    ("--max-stuck 4 --max-loss 5", "Give up after 2s", "2s <- overdue"),
+    ("--killed killed", "No timeout is recommended", "none"),
+  )
+
+  with_machine(() => {
+    write_file("killed", "pid,time\n" + List.filled_by(80, index => "{100 + index},\n").join(""))
+    add_process(7, "conv", 5s)
+    add_document(7)
+    expect run_command("report log {options}").stdout.cut_text("unknown size").0.contains(advice)
+    expect rows(options)[0] == "7 conv inputs of 1 MB to 10 MB 5s 100ms ? {ending}"
+  })
+}
+
+test "workers and zombies have no rows, even if their converter is hidden" with scenarios {
+  with_machine(() => {
+    add_process(7, "conv", 5s)
+    add_process(9, "helper", 5s, parent: 7)
+    add_process(8, "sleep", 5s, parent: 9)
+    add_process(6, "helper", 5s, state: "Z")
+    for pid in [6, 7, 9] { add_document(pid) }
+    expect rows(each("", "conv", "helper conv conv")) == [
+      "7 conv inputs of 1 MB to 10 MB 5s 300ms ? 2s <- overdue",
+      "",
+      "1 converter running, 1 overdue.",
+    ]
+    expect run_command("running log helper") == nothing_running
+  })
+}
+
+test "a logged converter is known by its boot, id and start, even if it's listed" with scenarios {
+  (boot, start_ticks, is_shown) = each(("b", 500, true), ("a", 500, false), ("b", 501, false))
+  (bytes, label) = each((some(2_000_000), "1 MB to 10 MB"), (none, "unknown size"))
+  line = Batch { boot, records: [record(7, "conv", bytes.map(n => Size(n)), start_ticks)] }.line()
+  with_machine(log: usual_log() + line, scene: () => {
+    write_file("killed", "pid,time\n7,\n")
+    add_process(7, "sleep", 5s)
+    if is_shown {
+      expect rows("--killed killed")[0] == "7 conv inputs of {label} 5s 100ms ? 2s <- overdue"
+    } else {
+      expect run_command("running log --killed killed") == nothing_running
+    }
+  })
+}
+
+test "it runs beside an observer, and finds what that has logged" with scenarios {
+  with_machine(() => {
+    add_process(7, "conv", 5s)
+    add_document(7)
+    observer = start_command("watch log conv --for 70s")
+    wait(65s)
+    remove_file("/proc/7/cwd/secret.pdf")
+    expect rows()[0] == "7 conv inputs of 1 MB to 10 MB 1m10s 100ms ? 2s <- overdue"
+    expect observer.wait_for_exit(10s) == 0
+  })
+}
+
+test "it looks at the processes after reading the log and the list" with scenarios {
+  slow_file = each("log", "killed")
+  with_machine(() => {
+    write_file("killed", "pid,time\n")
+    add_process(7, "conv", 5s)
+    main_host().edit_disk(disk => { expect disk.stall(slow_file) })
+    command = start_command("running log --killed killed")
+    wait(1s)
+    remove_file("/proc/7/stat")
+    main_host().edit_disk(disk => { _ = disk.stall(none) })
+    expect command.wait_for_exit(1s) == 0 and command.stdout() == nothing_running.stdout
+  })
+}
+
+// Process 1 was left running, and the id 7 was used twice.
+fn small_log() -> Text {
+  again = Record { ..record(7, "scan2text", 2_000_000), ending: :exited(idle_at(2s)) }
+  later = Record { ..again, process: ProcessKey { pid: 7, start_ticks: 361_000 } }
+  "{header}\n{Batch { boot: "a", records: [record(1, "scan2text", 2_000_000), again, later] }.line()}"
+}
+
+fn refusal(message: Str) -> CommandResult {
+  CommandResult { exit_code: 1, stderr: "too-long: {message}\n" }
+}
+
+test "it has a report's warnings and refusals, and refuses a program that the log lacks"
+    with scenarios {
+  with_machine(log: small_log(), scene: () => {
+    add_process(1, "init", 10s, parent: 0)
+    expect run_command("running log --within 10s --max-loss 2 --max-stuck 0") == nothing_running
+    expect run_command("running log scan2text xl2pdf") == refusal("log has no runs of xl2pdf")
+    for bad in ["--max-loss 101", "--max-stuck=-1", "--within 0s", "/bin/scan2text"] {
+      expect run_command("running log {bad}").exit_code == 2
+    }
+
+    write_file("k.csv", "pid,time\n7,\n")
+    expect run_command("running log --killed k.csv") == CommandResult {
+      ..nothing_running,
+      stderr: "too-long: more than one converter in the log fits 1 listed kill\n",
+    }
+
+    write_file("k.csv", "pid,timestamp\n7,2027-01-08T09:00:20Z\n")
+    expect run_command("running log --killed k.csv") == refusal(
+      "k.csv: time: there's no column with this name (no field matches 'timestamp'), on line 1"
+    )
+  })
+}
+
+test "a log with no converters says so, and lacks every program" with scenarios {
+  with_machine(log: small_log().first_bytes(80), scene: () => {
+    stderr = "too-long: log, line 2: skipped, as it's incomplete or damaged\n"
+    expect run_command("running log")
+      == CommandResult { stdout: "No converters have been seen.\n", stderr }
+    expect run_command("running log conv")
+      == CommandResult { exit_code: 1, stderr: stderr + "too-long: log has no runs of conv\n" }
+  })
+}
