@@ -19,7 +19,8 @@ type Command =
   | watch(log: cli.File, programs: Programs, WatchOptions)  // sample converters, and add to a log
   | report(log: cli.File, ReportOptions)  // print survival curves and recommend timeouts
   | chance(log: cli.File, program: Program, ChanceOptions)  // print the chance of completing soon
-  | running(log: cli.File, programs: List<Program>, ReportOptions)  // show what's running now
+  // show which converters are running now, and which are overdue
+  | running(log: cli.File, programs: List<Program>, ReportOptions, RunningOptions)
 
 Command is cli.Cli
 
@@ -51,6 +52,10 @@ data ChanceOptions {
 }
 
 ChanceOptions is cli.Cli { size as "--size SIZE", killed as "--killed FILE" }
+
+data RunningOptions {
+  overdue: Bool,  // print only the process ids of each overdue converter and its workers
+}
 
 data InputSize { bytes: Size }
 
@@ -162,7 +167,7 @@ fn print_chance(log: cli.File, program: Program, options: ChanceOptions) {
   io.write_stdout(lines)
 }
 
-fn print_running(log: cli.File, named: [Program], options: ReportOptions) {
+fn print_running(log: cli.File, named: [Program], options: ReportOptions, only_overdue: Bool) {
   history = load_history(log)
   groups = load_groups(history, options.killed)
   var programs = groups.map(group => copy group.program)
@@ -171,12 +176,16 @@ fn print_running(log: cli.File, named: [Program], options: ReportOptions) {
     if not programs.has(program) { fail no_runs(log, program) }
   }
 
-  if groups.is_empty() { return io.write_stdout(nothing_seen) }
+  if groups.is_empty() and not only_overdue { return io.write_stdout(nothing_seen) }
 
   // All that takes long comes before the look, so that the process ids are fresh.
   limits = Timeouts.new(groups, options.policy())
   var converters = live.look(history, programs)
   converters.retain(converter => named.is_empty() or named.has(converter.program))
+  if only_overdue {
+    return io.write_stdout(running.list_overdue(converters, limits))
+  }
+
   io.write_stdout(running.describe(converters, limits, groups, options.within))
 }
 
@@ -193,7 +202,8 @@ fn run(command: Command) {
     :watch(log, programs, options) => run_watch(log, programs, options)
     :report(log, options) => print_report(log, options)
     :chance(log, program, options) => print_chance(log, program, options)
-    :running(log, programs, options) => print_running(log, programs, options)
+    :running(log, programs, options, output) =>
+      print_running(log, programs, options, output.overdue)
   }
 }
 

@@ -4,6 +4,7 @@ import unicode
 import ./curves { chance_of_completing }
 import ./groups { Group, SizeClass }
 import ./live { Live }
+import ./records { Pid }
 import ./timeouts { Policy }
 import ./wording { chance, duration }
 
@@ -30,6 +31,17 @@ fn Timeouts.of(self, converter: Live) -> Duration? { @by_group.get(try key_of(co
 
 fn Timeouts.is_overdue(self, converter: Live) -> Bool {
   @of(converter) is some(timeout) and converter.age > timeout
+}
+
+// Each list has an overdue converter, and then its workers.
+fn overdue_ids(converters: [Live], limits: Timeouts) -> List<List<Pid>> {
+  converters
+    .filter(converter => limits.is_overdue(converter))
+    .map(converter => [converter.pid] + converter.workers)
+}
+
+pub fn list_overdue(converters: [Live], limits: Timeouts) -> Text {
+  overdue_ids(converters, limits).map(ids => ids.map(pid => "{pid}").join(" ") + "\n").join("")
 }
 
 fn describe_chance(converter: Live, groups: [Group], soon: Duration) -> Text {

@@ -88,6 +88,8 @@ test "each converter is held against its own group" with scenarios {
 
         """,
     }
+
+    expect run_command("running log --overdue") == CommandResult { stdout: "9\n" }
   })
 }
 
@@ -127,6 +129,21 @@ test "workers and zombies have no rows, even if their converter is hidden" with 
       "1 converter running, 1 overdue.",
     ]
     expect run_command("running log helper") == nothing_running
+    expect run_command("running log --overdue") == CommandResult { stdout: "7 8 9\n" }
+    expect run_command("running log helper --overdue") == CommandResult {}
+  })
+}
+
+test "--overdue has the oldest first, and no worker that has ended" with scenarios {
+  with_machine(() => {
+    for (pid, age) in [(20, 3s), (10, 3s), (30, 4s), (40, 1s)] {
+      add_process(pid, "conv", age)
+      add_document(pid)
+    }
+
+    for (pid, parent) in [(100, 10), (9, 10), (41, 40)] { add_process(pid, "conv", 1s, parent) }
+    add_process(21, "sleep", 1s, parent: 20, state: "Z")
+    expect run_command("running log --overdue") == CommandResult { stdout: "30\n10 9 100\n20\n" }
   })
 }
 
@@ -142,6 +159,8 @@ test "a logged converter is known by its boot, id and start, even if it's listed
     } else {
       expect run_command("running log --killed killed") == nothing_running
     }
+
+    expect run_command("running log --overdue").stdout == if is_shown { "7\n" } else { "" }
   })
 }
 
@@ -193,10 +212,9 @@ test "it has a report's warnings and refusals, and refuses a program that the lo
     }
 
     write_file("k.csv", "pid,time\n7,\n")
-    expect run_command("running log --killed k.csv") == CommandResult {
-      ..nothing_running,
-      stderr: "too-long: more than one converter in the log fits 1 listed kill\n",
-    }
+    stderr = "too-long: more than one converter in the log fits 1 listed kill\n"
+    expect run_command("running log --killed k.csv") == CommandResult { ..nothing_running, stderr }
+    expect run_command("running log scan2text --overdue --killed k.csv") == CommandResult { stderr }
 
     write_file("k.csv", "pid,timestamp\n7,2027-01-08T09:00:20Z\n")
     expect run_command("running log --killed k.csv") == refusal(
@@ -210,6 +228,7 @@ test "a log with no converters says so, and lacks every program" with scenarios 
     stderr = "too-long: log, line 2: skipped, as it's incomplete or damaged\n"
     expect run_command("running log")
       == CommandResult { stdout: "No converters have been seen.\n", stderr }
+    expect run_command("running log --overdue") == CommandResult { stderr }
     expect run_command("running log conv")
       == CommandResult { exit_code: 1, stderr: stderr + "too-long: log has no runs of conv\n" }
   })
