@@ -10,7 +10,7 @@ import ./kills { Kills }
 import ./live
 import ./log_file { LogError }
 import ./report
-import ./running { Timeouts }
+import ./running { Estimates, Timeouts }
 import ./timeouts { Policy }
 import ./watch
 
@@ -180,13 +180,14 @@ fn print_running(log: cli.File, named: [Program], options: ReportOptions, only_o
 
   // All that takes long comes before the look, so that the process ids are fresh.
   limits = Timeouts.new(groups, options.policy())
+  var estimates = Estimates.new(if only_overdue { [] } else { groups[..] }, options.within)
   var converters = live.look(history, programs)
   converters.retain(converter => named.is_empty() or named.has(converter.program))
   if only_overdue {
     return io.write_stdout(running.list_overdue(converters, limits))
   }
 
-  io.write_stdout(running.describe(converters, limits, groups, options.within))
+  io.write_stdout(running.describe(converters, limits, edit estimates))
 }
 
 fn run_watch(log: cli.File, programs: Programs, options: WatchOptions) {

@@ -1,12 +1,12 @@
 // Holds the converters that are running now against their groups' timeouts.
 
 import unicode
-import ./curves { chance_of_completing }
+import ./chances { Chances }
 import ./groups { Group, SizeClass }
 import ./live { Live }
 import ./records { Pid }
 import ./timeouts { Policy }
-import ./wording { chance, duration }
+import ./wording { duration }
 
 type GroupKey = (Text, SizeClass)
 
@@ -44,18 +44,24 @@ pub fn list_overdue(converters: [Live], limits: Timeouts) -> Text {
   overdue_ids(converters, limits).map(ids => ids.map(pid => "{pid}").join(" ") + "\n").join("")
 }
 
-fn describe_chance(converter: Live, groups: [Group], soon: Duration) -> Text {
-  group = groups.first_where(each => {
-    each.program == converter.program and each.size == converter.size
-  }) else return "?"
+pub type Estimates { by_group: Map<GroupKey, Chances>, soon: Duration }
 
-  chance_of_completing(group.evidence, converter.age, soon).map(chance) else "?"
+pub fn Estimates.new(groups: [Group], soon: Duration) -> Estimates {
+  by_group =
+    Map.of(groups, group => ((copy group.program, group.size), Chances.new(group.evidence)))
+  Estimates { by_group, soon }
 }
 
-pub fn describe(converters: [Live], limits: Timeouts, groups: [Group], soon: Duration) -> Text {
+fn Estimates.of(edit self, converter: Live) -> Text {
+  key = key_of(converter) else return "?"
+  edit chances = @by_group.get(key) else return "?"
+  chances.describe(converter.age, @soon)
+}
+
+pub fn describe(converters: [Live], limits: Timeouts, edit estimates: Estimates) -> Text {
   if converters.is_empty() { return "No converters are running.\n" }
 
-  within = "Completes within {duration(soon)}"
+  within = "Completes within {duration(estimates.soon)}"
   var rows: List<List<Text>> = [
     ["Process", "Program", "Size group", "Age", "Processor time", within, "Timeout"],
   ]
@@ -66,7 +72,7 @@ pub fn describe(converters: [Live], limits: Timeouts, groups: [Group], soon: Dur
       converter.size?.label else "no group (size unknown)",
       duration(converter.age),
       duration(converter.processor),
-      describe_chance(converter, groups, soon),
+      estimates.of(converter),
       limits.of(converter).map(duration) else "none",
     ]
 
