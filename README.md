@@ -14,6 +14,7 @@ Build it with `stet release -o out/too-long`. To try it on two hundred quick "co
 - `watch LOG PROGRAM...` samples /proc every second, and adds to the log every minute, until Ctrl-C or SIGTERM. You can stop it and start it again on the same log. Run it as the converters' user or as root, or it can't see their inputs.
 - `report LOG` prints each group's curve, compares timeouts, and recommends one or says why it can't.
 - `chance LOG PROGRAM --age 10m` estimates the chance that a converter of that age completes soon. `--size 2.5MB` picks one group.
+- `running LOG [PROGRAM...]` shows the converters that are running now, and which are overdue. Run it as you would `watch`.
 
 Each command has `--help`. Part of a report on a simulated firm's converters:
 
@@ -33,7 +34,7 @@ Each command has `--help`. Part of a report on a simulated firm's converters:
     It saves 76.1% of the processor time up to age 2h, or 149.5s a document.
     Another 2.2% are still running at 2h. If they would have completed, they're lost too.
 
-**If anything kills converters, list them.** From outside, a kill nearly always looks like a completion. Pass `--killed FILE` to `report` and `chance`, with a CSV like this. It has to have columns called exactly `pid` and `time`, or it's refused. They can come in any order, and others are ignored.
+**If anything kills converters, list them.** From outside, a kill nearly always looks like a completion. Pass `--killed FILE` to `report`, `chance` and `running`, with a CSV like this. It has to have columns called exactly `pid` and `time`, or it's refused. They can come in any order, and others are ignored.
 
     pid,time
     4711,2027-01-08T09:30:00+01:00
@@ -42,6 +43,45 @@ Each command has `--help`. Part of a report on a simulated firm's converters:
 To list a kill whose time isn't known, leave the time blank, as for 4712. That row applies to every converter that had the process id. Ids come round again, so a row can fit several converters, even with a time. They all count as killed, and standard error says how many such rows there are, going by the whole log, whichever program or size you asked about:
 
     too-long: more than one converter in the log fits 2 listed kills
+
+## Acting on the timeouts
+`running` takes `report`'s options, and works whether or not an observer is writing the log. It shows the live converters of every program in the log, or just of those that you name, oldest first:
+
+    Process  Program  Size group                  Age  Processor time  Completes within 1m  Timeout
+       4711  ocr      inputs of 1 MB to 10 MB  12m40s          12m31s                   0%       5m  <- overdue
+       5230  ocr      no group (size unknown)    7m2s            3.1s                    ?     none
+       6018  ocr      inputs of 1 MB to 10 MB     10s            9.8s                75.1%       5m
+
+    3 converters running, 1 overdue.
+
+A converter is overdue if it's older than the timeout that `report` recommends for its own group. One that's in the log keeps its logged program and size. One that isn't there yet, and whose size can't be told, has no group and so no timeout, since its document may have been moved or be hidden from you.
+
+`--overdue` prints just a line for each overdue converter, with its process id and then those of its live workers. This script kills them, and adds each converter to the list of kills, so that none later counts as completed:
+
+```sh
+#!/bin/sh
+set -eu
+log=$1 list=$2
+shift 2
+
+# Start the list, or check that rows can be added to it.
+[ -s "$list" ] || echo pid,time > "$list"
+[ "$(head -n 1 "$list" | tr -d '\r')" = pid,time ] || { echo "$list: not pid,time" >&2; exit 1; }
+[ -z "$(tail -c 1 "$list")" ] || echo >> "$list"
+
+overdue=$(out/too-long running "$log" --killed "$list" --overdue "$@")
+[ -n "$overdue" ] || exit 0
+now=$(date -u +%Y-%m-%dT%H:%M:%SZ)
+echo "$overdue" | while read -r converter workers; do
+  echo "$converter,$now" >> "$list"  # First, so that no report takes the kill for a completion.
+  kill -KILL "$converter" $workers || true  # Some may have ended by now.
+done
+```
+
+Save it as kill-overdue.sh, and run `sh kill-overdue.sh demo.log killed.csv`, followed by any programs and limits. If your list has other columns, or another order, change the header and the row to match. Its limits are these:
+- **An orphaned worker can look like a converter,** and be killed as one. `running` looks just once, so this can happen even if the observer knew it as a worker. An orphan, or a worker that starts after the listing, isn't on its converter's line, and runs on.
+- **A converter can end between the listing and the kill.** It then counts as killed, though it completed. If its id has already gone to another process, that one is killed instead, so never act on an old listing.
+- A kill of a converter that the observer never saw gets the warning that no converter fits it. So can one that's made over five minutes after the observer stopped.
 
 ## How it chooses
 The curves are Kaplan-Meier estimates, in which a converter counts only at the ages at which it was watched. A curve stops at the first age at which nothing was. A killed converter is watched for as long as it would have been if it had completed, which is up to the sample that found it gone or dead.

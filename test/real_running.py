@@ -1,5 +1,5 @@
 #!/usr/bin/env python3
-"""Shows real processes with the built program, and checks which are overdue."""
+"""Shows real processes with the built program, and kills the overdue as README.md says."""
 
 import json
 import os
@@ -10,6 +10,7 @@ import time
 
 PROGRAM = os.environ["PROGRAM"]
 CONV, HELPER = f"conv-{os.getpid()}", f"helper-{os.getpid()}"
+README = os.path.join(os.path.dirname(os.path.abspath(__file__)), "..", "README.md")
 MEDIUM = "inputs of 1 MB to 10 MB"
 
 # Each runs its first argument, says so, and then waits for a line that never comes.
@@ -87,6 +88,20 @@ def stat(pid):
         return file.read().rsplit(")", 1)[1].split()
 
 
+def wait_until(is_done):
+    deadline = time.monotonic() + 60
+    while not is_done():
+        assert time.monotonic() < deadline, "it never happened"
+        time.sleep(0.02)
+
+
+def is_alive(pid):
+    try:
+        return stat(pid)[0] != "Z"
+    except (FileNotFoundError, ProcessLookupError):
+        return False
+
+
 def convert_with_workers():
     """Returns the ids of a converter, its helper, and the helper's sleep."""
     helper = "echo $$ > workers; sleep 120 & echo $! >> workers"
@@ -145,6 +160,54 @@ def check_logged():
         assert running() == "No converters are running.\n"
 
 
+def kill_overdue(kills):
+    return subprocess.run(["sh", "kill-overdue.sh", "demo.log", kills]).returncode
+
+
+def check_script():
+    with open(README) as readme, open("kill-overdue.sh", "w") as script:
+        script.write(re.search(r"```sh\n(.*?)```", readme.read(), re.S)[1])
+    os.mkdir("out")
+    os.symlink(PROGRAM, "out/too-long")
+
+    assert kill_overdue("new.csv") == 0
+    with open("new.csv") as kills:
+        assert kills.read() == "pid,time\n"
+
+    # The observer's records go to another log, so that they don't change the timeout.
+    family, alone, spared = convert_with_workers(), convert("medium.pdf"), convert("large.pdf")
+    observer = subprocess.Popen(
+        [PROGRAM, "watch", "seen.log", CONV, "--every", "100ms", "--for", "2m"],
+        start_new_session=True,
+    )
+    started.append(observer)
+    time.sleep(2.1)
+
+    with open("other.csv", "w") as kills:
+        kills.write("time,pid\n")
+    assert kill_overdue("other.csv") == 1 and all(map(is_alive, family))
+
+    # They're waited for while the observer is paused, so it can only find that they've gone.
+    with open("killed.csv", "w", newline="") as kills:
+        kills.write("pid,time\r\n10000099,")
+    observer.send_signal(signal.SIGSTOP)
+    assert kill_overdue("killed.csv") == 0
+    assert [converter.wait(60) for converter in started[:2]] == [-signal.SIGKILL] * 2
+    observer.send_signal(signal.SIGCONT)
+    wait_until(lambda: not any(map(is_alive, family)))
+    assert is_alive(spared)
+    time.sleep(1)
+    observer.terminate()
+    assert observer.wait() == 0
+
+    with open("killed.csv") as kills:
+        listed = [line.split(",")[0] for line in kills]
+    assert listed == ["pid", "10000099", str(family[0]), str(alone)], listed
+    command = [PROGRAM, "report", "seen.log", "--killed", "killed.csv"]
+    report = subprocess.run(command, check=True, capture_output=True, text=True).stdout
+    assert "2 converters: 0 completed, 2 killed, 0 left running." in report, report
+
+
 for name in [CONV, HELPER]:
     with open(name, "w") as script:
         script.write(CONVERTER)
@@ -152,7 +215,7 @@ for name in [CONV, HELPER]:
 write_document("medium.pdf", 2_000_000)
 write_document("large.pdf", 50_000_000)
 
-for check in [check_groups, check_workers, check_logged]:
+for check in [check_groups, check_workers, check_logged, check_script]:
     write_log()
     try:
         check()
