@@ -128,11 +128,18 @@ Converters that outlast the evidence count as lost completions, unless they can 
 - If a timeout is recommended, a converter was watched at that age and just beyond it, and it's below the group's oldest age. The curve falls by no more than `--max-loss` after it, and stands no higher there than `--max-loss` and `--max-stuck` together. These are facts about the estimate, and not promises about future documents.
 - If a recommended timeout is said to lose nothing, no converter was seen to complete between it and the curve's end, and the curve ends above 0%.
 
-But for that warning about kills, the proofs stop short of the commands. That `report` and `chance` pass on the right list, group and limits, and print the answers that they get, is only tested.
+**What's running now**
+- A converter is overdue just when it's older than the timeout that's recommended for its own group. So it never is unless that group's curve has 20 completions, and stands no higher at the converter's age than `--max-loss` and `--max-stuck` together.
+- Each converter that's found was alive at the look. Either the log has its boot, id and start, and it keeps its logged program and size, or its command was recognized, and then it has no group unless its size was told. Recognizing a command is only tested.
+- `--overdue` takes just the overdue ones among those, each with its workers. Each worker was alive and descends from its converter, and no process is named twice. That no converter or worker is missed, and the order of the converters, are only tested.
+- `running` signals no process and changes no file, and looks at the processes only after reading the log and the list. If it can't read a process, it asks the kernel whether that exists, which sends nothing.
+- That its chances are written just as `chance` writes them is only tested.
+
+But for that warning about kills and what `running` leaves alone or reads first, the proofs stop short of the commands. That `report`, `chance` and `running` pass on the right list, group and limits, and print the answers that they get, is only tested.
 
 ## What's only tested
-Everything else is, including reading /proc, recognizing converters and their inputs, the log's format, processor time, and the printed text. The tests compare the estimates with slow models, a published curve, and three simulations whose true lifetimes are known. In one, only hung converters are killed. In the other two, kills and completions fall at the same ages, and in one of those the observer stalls or crashes every few samples. In all three, a kill says nothing about when a converter of that age would have completed, as the estimate assumes. The tests also stop the observer by signals, kills and power cuts, end converters in the middle of a sample, and run it against real processes.
+Everything else is, including reading /proc, recognizing converters and their inputs, the log's format, processor time, and the printed text. The tests compare the estimates with slow models, a published curve, and three simulations whose true lifetimes are known. In one, only hung converters are killed. In the other two, kills and completions fall at the same ages, and in one of those the observer stalls or crashes every few samples. In all three, a kill says nothing about when a converter of that age would have completed, as the estimate assumes. The tests also stop the observer by signals, kills and power cuts, end converters in the middle of a sample, and run it against real processes. They run `running`, and the script above, against real processes too.
 
 The order of a record's readings is checked at run time, whenever one is made or read.
 
-A report on a 1 GB log of half a million converters took 11 s and 500 MB. Watching a machine with 2,000 processes took 8% of one core.
+A report on a 1 GB log of half a million converters took 11 s and 500 MB. With a thousand converters running and two million in the log, `running` took about as long as `report`. Watching a machine with 2,000 processes took 8% of one core.

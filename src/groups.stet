@@ -53,7 +53,7 @@ pub type History { by_boot: Map<Text, Map<ProcessKey, Converter>> }
 
 pub fn History.new() -> History { History { by_boot: Map() } }
 
-spec fn History.find(self, boot: Text, key: ProcessKey) -> Converter? {
+pub spec fn History.find(self, boot: Text, key: ProcessKey) -> Converter? {
   (try @by_boot.get(boot)).get(key)
 }
 

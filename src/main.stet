@@ -4,11 +4,13 @@ import cli
 import io
 import settings
 import system
+import unix
 import ./curves { Chance, certain }
 import ./groups { Group, History, size_class }
 import ./kills { Kills }
 import ./live
 import ./log_file { LogError }
+import ./processes
 import ./report
 import ./running { Estimates, Timeouts }
 import ./timeouts { Policy }
@@ -167,7 +169,15 @@ fn print_chance(log: cli.File, program: Program, options: ChanceOptions) {
   io.write_stdout(lines)
 }
 
-fn print_running(log: cli.File, named: [Program], options: ReportOptions, only_overdue: Bool) {
+fn print_running(log: cli.File, named: [Text], options: ReportOptions, only_overdue: Bool) {
+  // It signals no process and changes no file.
+  claim never uses ProcessControl
+  claim never uses programs
+  claim never uses files except [files.read]
+
+  // The processes are looked at after the log and the list have been read.
+  claim before processes.take_snapshot(_) { load_history returned _ and load_kills returned _ }
+
   history = load_history(log)
   groups = load_groups(history, options.killed)
   var programs = groups.map(group => copy group.program)

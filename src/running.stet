@@ -2,7 +2,9 @@
 
 import unicode
 import ./chances { Chances }
-import ./groups { Group, SizeClass }
+import ./curves
+import ./groups { Group, History, SizeClass }
+import ./kills { Kills }
 import ./live { Live }
 import ./records { Pid }
 import ./timeouts { Policy }
@@ -15,7 +17,27 @@ fn key_of(converter: Live) -> GroupKey? { (copy converter.program, try converter
 // The timeout of each group that has one.
 pub type Timeouts { by_group: Map<GroupKey, Duration> }
 
+// This is the advice that a report prints for the group.
+spec fn recommended(group: Group, policy: Policy) -> Duration? {
+  if timeouts.analyze(group.evidence, group.oldest_alive, policy) returns some(analysis)
+      and analysis.advice is :give_up(chosen) {
+    return chosen.timeout
+  }
+
+  none
+}
+
 pub fn Timeouts.new(groups: [Group], policy: Policy) -> Timeouts {
+  claim every group in groups {
+    recommended(group, policy) is none or result.by_group.has((group.program, group.size))
+  }
+
+  claim every key, timeout in result.by_group {
+    any group in groups {
+      (group.program, group.size) == key and recommended(group, policy) == timeout
+    }
+  }
+
   var by_group = Map<GroupKey, Duration>()
   for group in groups {
     analysis = timeouts.analyze(group.evidence, group.oldest_alive, policy) else continue
@@ -33,8 +55,62 @@ fn Timeouts.is_overdue(self, converter: Live) -> Bool {
   @of(converter) is some(timeout) and converter.age > timeout
 }
 
+spec fn is_in(converter: Live, group: Group) -> Bool {
+  converter.program == group.program and converter.size == group.size
+}
+
+// A converter is overdue just when it's older than the timeout that's recommended for its group.
+pub proof fn overdue_follows_the_report(
+  history: History,
+  kills: Kills,
+  policy: Policy,
+  converter: Live,
+) {
+  claim if history.groups(kills) returns all and Timeouts.new(all, policy) returns limits {
+    limits.is_overdue(converter) == any group in all {
+      is_in(converter, group)
+        and recommended(group, policy) is some(timeout)
+        and converter.age > timeout
+    }
+  }
+
+  if history.groups(kills) returns all {
+    prove every i, one in all {
+      every j, other in all {
+        i == j or one.program != other.program or one.size != other.size
+      }
+    } by {
+      spec members = groups.members(history.converters(), one.program, one.size)
+      prove members.size > 0
+      spec member = members[0]
+      prove history.converters().has(member) and groups.belongs(member, one.program, one.size)
+      prove all.count(group => groups.belongs(member, group.program, group.size)) == 1
+    }
+  }
+}
+
+// Nothing is overdue on a guess. Its own group has 20 completions, and at its age the curve stands
+// no higher than the two limits together.
+pub proof fn overdue_is_rare(all: [Group], policy: Policy, converter: Live) {
+  claim if Timeouts.new(all, policy) returns limits and limits.is_overdue(converter) {
+    any group in all {
+      is_in(converter, group)
+        and timeouts.analyze(group.evidence, group.oldest_alive, policy) returns _
+        and timeouts.analyze(group.evidence, group.oldest_alive, policy) is some(analysis)
+        and curves.completions_on(group.evidence.stretches, analysis.curve) >= 20
+        and (analysis.curve.running_at(converter.age) else analysis.curve.unfinished())
+          <= policy.max_loss + policy.max_stuck
+    }
+  }
+}
+
 // Each list has an overdue converter, and then its workers.
 fn overdue_ids(converters: [Live], limits: Timeouts) -> List<List<Pid>> {
+  spec overdue = converters.filter(converter => limits.is_overdue(converter))
+  claim result.size == overdue.size and every i, ids in result {
+    ids.first() == overdue[i].pid and ids[1..] == overdue[i].workers
+  }
+
   converters
     .filter(converter => limits.is_overdue(converter))
     .map(converter => [converter.pid] + converter.workers)
