@@ -140,10 +140,6 @@ pub fn find(snapshot: Snapshot, candidates: Set<Pid>) -> Map<Pid, List<Pid>> {
 
   var families = Map<Pid, List<Pid>>()
   pids = snapshot.statuses.keys().sorted()
-  prove every j in 0..pids.size {
-    every i in 0..j { pids[i] < pids[j] }
-  }
-
   for at, pid in pids {
     invariant every head, descendants in families {
       is_head(snapshot, candidates, head)

@@ -81,10 +81,8 @@ pub proof fn overdue_follows_the_report(
       }
     } by {
       spec members = groups.members(history.converters(), one.program, one.size)
-      prove members.size > 0
       spec member = members[0]
       prove history.converters().has(member) and groups.belongs(member, one.program, one.size)
-      prove all.count(group => groups.belongs(member, group.program, group.size)) == 1
     }
   }
 }
