@@ -14,7 +14,7 @@ Build it with `stet release -o out/too-long`. To try it on two hundred quick "co
 - `watch LOG PROGRAM...` samples /proc every second, and adds to the log every minute, until Ctrl-C or SIGTERM. You can stop it and start it again on the same log. Run it as the converters' user or as root, or it can't see their inputs.
 - `report LOG` prints each group's curve, compares timeouts, and recommends one or says why it can't.
 - `chance LOG PROGRAM --age 10m` estimates the chance that a converter of that age completes soon. `--size 2.5MB` picks one group.
-- `running LOG [PROGRAM...]` shows the converters that are running now, and which are overdue. Run it as you would `watch`.
+- `running LOG [PROGRAM...]` shows the converters that are running now, and which are overdue. Like `watch`, it has to run as their user or as root to see their inputs.
 
 Each command has `--help`. Part of a report on a simulated firm's converters:
 
