@@ -1,7 +1,7 @@
 # Notes
 
 ## Open questions
-None.
+- **What should a group get if the evidence doesn't reach past the floor?** The ticket asks for the floor in place of any shorter timeout, but rules 5, 6 and 10 forbid one that lies beyond the curve, where the curve is at 0%, or at an age that no converter was seen to outlive. Rule 15 forbids the shorter one. So the group gets no timeout, and none of its converters is overdue, however old. `report` says why, and what the timeout would be without `--at-least`.
 
 ## What must always hold
 1. A converter that's still running never counts as completed.
@@ -15,9 +15,10 @@ None.
 9. Listing a converter as killed never raises a chance of completing.
 10. No timeout is recommended at an age that no converter was seen to outlive.
 11. A kill never applies to several converters without a warning.
-12. A converter is overdue just when it's older than the timeout that `report` recommends for its own group, given the same log, list and limits.
+12. A converter is overdue just when it's older than the timeout that `report` recommends for its own group, given the same log, list, limits and floor.
 13. `--overdue` names only overdue converters and their workers, each once, and never a process that merely has a logged converter's id.
 14. `running` signals no process and changes no file.
+15. No timeout shorter than the floor (`--at-least`) is recommended, and no converter younger than the floor is overdue.
 
 ## Other rules
 - A program is named by its file name. A process matches if it runs that file, directly, by its `#!` line, or as the script of sh, bash, dash, python, perl, ruby, php, node or java. A jar counts if it follows `-jar` or is the whole class path. The common options of those interpreters are known, and any other is taken to be one word long.
@@ -38,6 +39,8 @@ None.
 - If the only converter watched at an age completes there, the curve falls to 0% and `chance` says 100%, however many were killed or left running before it.
 - A curve that falls to 0% at the very age at which others were first seen goes on at 0%, so those others have no weight.
 - A timeout that no converter of the group was seen alive beyond keeps its row in the table, but counts as not known to keep within the allowed loss. Any sighting at a greater age will do, even a single one or one beyond a gap.
+- The floor takes a shorter timeout's place even if it saves a smaller share than it loses, or too few converters were watched at twice its age to call any stuck. It stops only converters that the shorter one would have stopped, so it can't lose more.
+- A recommended floor has its row even among the ages before the first completion, which otherwise share one. A floor that isn't recommended gets no row of its own.
 - A listed kill applies to any converter that had its process id within five minutes of that time. Kills that fit no converter get a warning, before the one about kills that fit several. Both count rows, so a repeated row counts again, and a converter with several records is one converter. A list that can't be read, or has no header, is refused.
 - If two samples are more than two intervals and two seconds apart, the time between them wasn't watched, and a converter that vanished in it counts as left running.
 - If gaps split a group's evidence, the report shows the curve with the most completions. `chance` can use any of them.
