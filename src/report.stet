@@ -83,6 +83,8 @@ fn recommendation(analysis: Analysis, policy: Policy) -> Text {
     :no_timeout(:loses_too_many) =>
       "none within the evidence is known to lose {chance(policy.max_loss)} or less"
     :no_timeout(:saves_too_little) => "each safe one would lose a larger share than it saves"
+    :no_timeout(:floor_lacks_evidence) =>
+      "the evidence doesn't show what giving up after {duration(policy.floor)} would lose"
   }
 
   "No timeout is recommended: {reason}.\n"

@@ -37,8 +37,9 @@ pub const min_completions = 20
 // So many converters have to be watched at twice a timeout's age before any is called stuck.
 pub const min_stuck = 5
 
-// Each limit is a share of the converters that reach the curve's start.
-pub data Policy { max_loss: Chance, max_stuck: Chance }
+// Each limit is a share of the converters that reach the curve's start. No timeout shorter than
+// `floor` is recommended.
+pub data Policy { max_loss: Chance, max_stuck: Chance, floor: Duration = 0s }
 
 // What a timeout would do to the converters that reach the curve's start.
 pub data Comparison {
@@ -49,9 +50,13 @@ pub data Comparison {
   saved_share: F64,    // of all the processor time within the evidence
 }
 
-pub fn compare(evidence: Evidence, curve: Curve) -> List<Comparison> {
+pub fn compare(
+  evidence: Evidence,
+  curve: Curve,
+  ages: [Duration] = round_ages,
+) -> List<Comparison> {
   claim result.map(comparison => comparison.timeout)
-    == round_ages.filter(age => curve.start < age and age < curve.end())
+    == ages.filter(age => curve.start < age and age < curve.end())
   claim every comparison in result {
     curve.start < comparison.timeout < curve.end()
       and curve.running_at(comparison.timeout) == comparison.stopped
@@ -61,7 +66,7 @@ pub fn compare(evidence: Evidence, curve: Curve) -> List<Comparison> {
   usage = Usage.new(evidence, curve)
   total_seconds = usage.seconds_after(curve.start)
   var comparisons = List<Comparison>()
-  for timeout in round_ages {
+  for timeout in ages {
     if timeout <= curve.start or timeout >= curve.end() { continue }
     stopped = curve.running_at(timeout) else panic("the curve covers this age")
     saved_seconds = usage.seconds_after(timeout)
@@ -87,9 +92,14 @@ fn are_stuck(evidence: Evidence, curve: Curve, policy: Policy, timeout: Duration
 }
 
 pub type Advice = give_up(Comparison) | no_timeout(Reason)
-pub type Reason = too_few_completions | loses_too_many | saves_too_little
+pub type Reason = too_few_completions | loses_too_many | saves_too_little | floor_lacks_evidence
 
-pub data Analysis { curve: Curve, comparisons: List<Comparison>, advice: Advice }
+pub data Analysis {
+  curve: Curve,
+  comparisons: List<Comparison>,  // of the round timeouts
+  advice: Advice,
+  too_short: Comparison? = none,  // what would have been recommended, but for the floor
+}
 
 // The rules that README.md gives, for the claims. They spell out its numbers, so that a slip in a
 // constant is caught too.
@@ -190,6 +200,23 @@ fn advise(
   :give_up(chosen)
 }
 
+// Recommends the floor in place of a shorter timeout. It stops fewer converters, so it keeps to the
+// allowed loss too. But like any timeout, it needs evidence of converters that ran on past it.
+fn advise_floor(
+  evidence: Evidence,
+  oldest_alive: Duration,
+  curve: Curve,
+  floor: Duration,
+) -> Advice {
+  if compare(evidence, curve, [floor]) is [comparison]
+      and floor < oldest_alive
+      and comparison.stopped > 0 {
+    return :give_up(comparison)
+  }
+
+  :no_timeout(:floor_lacks_evidence)
+}
+
 // `oldest_alive` is the greatest age at which a converter was seen alive. Returns none if there's
 // no evidence at all.
 pub fn analyze(evidence: Evidence, oldest_alive: Duration, policy: Policy) -> Analysis? {
@@ -259,6 +286,11 @@ pub fn analyze(evidence: Evidence, oldest_alive: Duration, policy: Policy) -> An
     prove curves.estimate(evidence.stretches, curve.start, curve.end()) == curve.unfinished()
     prove is_safe(evidence.stretches, oldest_alive, curve, policy, chosen.timeout)
     curves.falls_at_completions(evidence.stretches, curve.start, chosen.timeout, curve.end())
+  }
+
+  if advice is :give_up(chosen) and chosen.timeout < policy.floor {
+    raised = advise_floor(evidence, oldest_alive, curve, policy.floor)
+    return Analysis { curve, comparisons, advice: raised, too_short: chosen }
   }
 
   Analysis { curve, comparisons, advice }

@@ -96,3 +96,60 @@ test "a recommended timeout would have lost no more of these very converters tha
   lost = stretches.count(stretch => stretch.completes and stretch.to > chosen.timeout)
   expect lost * 100 <= allowed * stretches.size
 }
+
+fn at_least(floor: Duration) -> Policy { Policy { ..usual, floor } }
+
+test "the floor replaces only a timeout that's shorter" {
+  stretches = completed(195, 45s) + left_running(5, 3h)
+  expect [1s, 59s, 60s, 61s, 90s, 2m].map(floor => advice_for(stretches, at_least(floor)))
+    == ["60s", "60s", "60s", "61s", "90s", "120s"]
+}
+
+test "the floor gives no timeout to a group that had none" {
+  expect advice_for(completed(19, 45s) + left_running(1, 3h), at_least(90s))
+    == "too_few_completions"
+  expect advice_for(completed(195, 45s) + left_running(11, 3h), at_least(90s)) == "loses_too_many"
+  expect advice_for(completed(199, 55s) + completed(1, 61s), at_least(60s)) == "saves_too_little"
+}
+
+test "the floor needn't be worthwhile, nor have five watched at twice its age" {
+  expect advice_for(completed(199, 45s) + completed(1, 10m), at_least(599s)) == "599s"
+  expect advice_for(completed(195, 45s) + left_running(5, 2m), at_least(90s)) == "90s"
+}
+
+test "a floor at or beyond the curve's end leaves no timeout" {
+  stretches = completed(195, 45s) + left_running(5, 2m) + left_running(each(0, 9), 3h, from: 1h)
+  expect advice_for(stretches, at_least(119s)) == "119s"
+  expect advice_for(stretches, at_least(each(2m, 121s, 2h, curves.greatest_age)))
+    == "floor_lacks_evidence"
+}
+
+test "so does a floor that no converter was seen to outlive" {
+  evidence = Evidence.new(completed(195, 45s) + left_running(5, 121s))
+  expect analyze(evidence, 120s, at_least(120s))?.advice is some(:no_timeout(:floor_lacks_evidence))
+  expect analyze(evidence, 120001ms, at_least(120s))?.advice is some(:give_up(_))
+}
+
+test "so does a floor at which the curve has fallen to 0, though others ran on" {
+  stretches = completed(199, 1.5s) + completed(1, 10s) + completed(30, 45s, from: 10s)
+  expect advice_for(stretches, at_least(9s)) == "9s"
+  expect advice_for(stretches, at_least(each(10s, 20s))) == "floor_lacks_evidence"
+}
+
+test "a floor's loss and saving are those of these very converters" (lives: List<u8>, seconds: u8) {
+  floor = (Int(seconds) + 1) * 1s
+  var stretches = completed(20, 1s) + left_running(5, 1h)
+  for life in lives { stretches.append(completed(1, (Int(life) + 1) * 1s)) }
+
+  evidence = Evidence.new(stretches)
+  lax = Policy { max_loss: 50 * percent, max_stuck: certain }
+  some(:give_up(before)) = analyze(evidence, 1h, lax)?.advice else panic("5m would lose nothing")
+  some(:give_up(after)) = analyze(evidence, 1h, Policy { ..lax, floor })?.advice
+    else panic("five were watched far beyond the floor")
+  expect after.timeout == max(before.timeout, floor)
+
+  lost = stretches.count(stretch => stretch.completes and stretch.to > after.timeout)
+  saved = stretches.sum(stretch => max(stretch.to - after.timeout, 0s).seconds())
+  expect (F64(after.lost) / F64(certain) - F64(lost) / F64(stretches.size)).abs() < 1e-9
+  expect (after.saved_seconds - F64(saved) / F64(stretches.size)).abs() < 1e-6
+}
