@@ -29,6 +29,7 @@ pub fn describe(group: Group, policy: Policy, soon: Duration) -> Text {
     + curve_table(group.evidence, analysis, soon)
     + "\n"
     + recommendation(analysis, policy)
+    + without_floor(analysis)
 }
 
 fn coverage(evidence: Evidence, curve: Curve) -> Text {
@@ -44,15 +45,25 @@ fn coverage(evidence: Evidence, curve: Curve) -> Text {
 
 fn bar(running: Chance) -> Text { "#".repeat((running * bar_width).ceil_div(certain)) }
 
+fn shown_comparisons(analysis: Analysis) -> List<Comparison> {
+  // One row is enough for the ages before the first completion.
+  first = analysis.comparisons.find_last_where(comparison => comparison.stopped == certain) else 0
+  var shown = copy analysis.comparisons[first..]
+  if analysis.too_short is not none and analysis.advice is :give_up(floor) {
+    shown.retain(comparison => comparison.timeout != floor.timeout)
+    shown.insert(shown.partition_point(comparison => comparison.timeout < floor.timeout), floor)
+  }
+
+  shown
+}
+
 fn curve_table(evidence: Evidence, analysis: Analysis, soon: Duration) -> Text {
   var rows: List<List<Text>> = [
     ["", "", "Still", "", "Completes", "Completions", "Processor"],
     ["Age", "Watched", "running", "", "within {duration(soon)}", "lost", "time saved"],
   ]
 
-  // One row is enough for the ages before the first completion.
-  first = analysis.comparisons.find_last_where(comparison => comparison.stopped == certain) else 0
-  for comparison in analysis.comparisons[first..] {
+  for comparison in shown_comparisons(analysis) {
     var row = curve_cells(evidence, comparison.timeout, comparison.stopped)
     row.push(chance_of_completing(evidence, comparison.timeout, soon).map(chance) else "?")
     row.push(chance(comparison.lost))
@@ -101,6 +112,11 @@ fn describe_choice(chosen: Comparison, curve: Curve) -> Text {
   }
 
   text
+}
+
+fn without_floor(analysis: Analysis) -> Text {
+  too_short = analysis.too_short else return ""
+  "Without --at-least it would be {duration(too_short.timeout)}.\n"
 }
 
 pub fn describe_chance(group: Group, age: Duration, soon: Duration) -> Text {

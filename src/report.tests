@@ -1,6 +1,6 @@
 import ./evidence { Stretch }
 import ./groups { Counts }
-import ./samples { Sample, completed, evidence_of, left_running, oldest_in }
+import ./samples { Sample, Seconds, completed, evidence_of, left_running, oldest_in }
 
 const usual = Policy { max_loss: certain / 100, max_stuck: certain / 20 }
 
@@ -9,8 +9,8 @@ fn group_of(take evidence: Evidence) -> Group {
   Group { program: "ocr", size: :medium, counts, oldest_alive: oldest_in(evidence), evidence }
 }
 
-fn report_on(take stretches: List<Stretch>) -> Text {
-  describe(group_of(Evidence.new(stretches)), usual, 1m)
+fn report_on(take stretches: List<Stretch>, policy: Policy = usual) -> Text {
+  describe(group_of(Evidence.new(stretches)), policy, 1m)
 }
 
 test "shows the curve, the timeouts and the recommendation" {
@@ -50,4 +50,60 @@ test "says when it leaves out ages beyond a gap" {
 
 test "any evidence can be described" (samples: List<Sample>) {
   expect not describe(group_of(evidence_of(samples)), usual, 2s).contains("NaN")
+}
+
+// Returns the age of each row of the table, with a star if it's marked to give up.
+fn ages_in(report: Str) -> Text {
+  rows = report.lines().filter(line => line.contains("#"))
+  rows
+    .map(row => "{row.trim().cut(' ').0}{if row.ends_with("give up") { "*" } else { "" }}")
+    .join(" ")
+}
+
+test "the floor has one row, in order of age, even before the first completion" {
+  (floor, ages) = each(
+    (1s, "1s* 20s 30s 1m 2m"),
+    (7s, "7s* 20s 30s 1m 2m"),
+    (20s, "20s* 30s 1m 2m"),
+    (22s, "20s 22s* 30s 1m 2m"),
+    (1m, "20s 30s 1m* 2m"),
+    (119s, "20s 30s 1m 1m59s* 2m"),
+  )
+
+  stretches = completed(20, 25s) + left_running(20, 2m)
+  report = report_on(stretches, Policy { max_loss: certain, max_stuck: 0, floor })
+  expect ages_in(report) == ages
+  expect report.ends_with("they're lost too.\nWithout --at-least it would be 100ms.\n")
+}
+
+test "says why a floor beyond the evidence leaves no timeout, and marks no row" {
+  report = report_on(completed(195, 45s) + left_running(5, 3m), Policy { ..usual, floor: 200s })
+  expect ages_in(report) == "30s 1m 2m 3m"
+  expect report.cut_text("<- evidence ends\n\n").1 == """
+    No timeout is recommended: the evidence doesn't show what giving up after 3m20s would lose.
+    Without --at-least it would be 1m.
+
+    """
+}
+
+// The twenty completions at 1s let most groups have a timeout.
+test "a floor changes a report only where its timeout was shorter" (
+  samples: List<Sample>,
+  seconds: Seconds,
+  is_lax: Bool,
+) {
+  stretches = completed(20, 1s) + evidence_of(samples).stretches
+  policy = if is_lax { Policy { max_loss: certain / 2, max_stuck: certain / 2 } } else { usual }
+  floor = (seconds + 1) * 1s
+  evidence = Evidence.new(stretches)
+  advice = timeouts.analyze(evidence, oldest_in(evidence), policy)?.advice
+
+  before = report_on(stretches, policy)
+  after = report_on(stretches, Policy { ..policy, floor })
+  if advice is some(:give_up(chosen)) and chosen.timeout < floor {
+    expect after.ends_with("\nWithout --at-least it would be {duration(chosen.timeout)}.\n")
+    expect after.contains("Give up after {floor}.") != after.contains("No timeout")
+  } else {
+    expect after == before
+  }
 }
