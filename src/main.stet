@@ -38,12 +38,14 @@ data ReportOptions {
   within: Period = 1m,       // what counts as completing soon
   max_loss: Percent = 1.0,   // the share of documents whose completions a timeout may lose
   max_stuck: Percent = 5.0,  // the share that may be assumed never to complete
+  at_least: Floor?,          // use this in place of any shorter timeout, such as 90s
 }
 
 ReportOptions is cli.Cli {
   killed as "--killed FILE"
   max_loss as "--max-loss PERCENT"
   max_stuck as "--max-stuck PERCENT"
+  at_least as "--at-least TIME"
 }
 
 data ChanceOptions {
@@ -75,6 +77,10 @@ type Program = Text where not it.is_empty() and not it.contains("/"), "has to be
 type Programs = List<Program> where it.size > 0
 type Interval = Duration where it >= 10ms, "has to be 10ms or more, which is as fine as /proc gets"
 type Period = Duration where it > 0s, "has to be longer than 0s"
+
+type Floor = Duration
+  where it >= 1s and it == it.round_down(1s), "has to be a whole number of seconds, 1s or more"
+
 type Percent = F64 where 0.0 <= it <= 100.0, "has to be from 0 to 100"
 
 // A failure that has been put into words for the user.
@@ -137,7 +143,11 @@ fn load_groups(history: History, killed: cli.File?) -> List<Group> {
 const nothing_seen = "No converters have been seen.\n"
 
 fn ReportOptions.policy(self) -> Policy {
-  Policy { max_loss: chance_of(@max_loss), max_stuck: chance_of(@max_stuck) }
+  Policy {
+    max_loss: chance_of(@max_loss),
+    max_stuck: chance_of(@max_stuck),
+    floor: @at_least else 0s,
+  }
 }
 
 fn no_runs(log: cli.File, kind: Str) -> Stop {
