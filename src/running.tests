@@ -116,6 +116,40 @@ test "the list and the limits decide the timeout, as they do in a report" with s
   })
 }
 
+test "the floor decides the timeout and who's overdue, as it does in a report" with scenarios {
+  (floor, advice, older, younger, ids) = each(
+    ("1s", "Give up after 2s", "2s <- overdue", "2s <- overdue", "7 9\n8\n"),
+    ("4s", "Give up after 4s", "4s <- overdue", "4s", "7 9\n"),
+    ("6s", "No timeout is recommended", "none", "none", ""),  // The evidence ends at 6s.
+  )
+
+  with_machine(() => {
+    for (pid, age) in [(7, 8s), (8, 3s)] {
+      add_process(pid, "conv", age)
+      add_document(pid)
+    }
+
+    add_process(9, "sleep", 1s, parent: 7)
+    options = "--at-least {floor}"
+    expect run_command("report log {options}").stdout.cut_text("unknown size").0.contains(advice)
+    expect rows(options)[..2] == [
+      "7 conv inputs of 1 MB to 10 MB 8s 200ms ? {older}",
+      "8 conv inputs of 1 MB to 10 MB 3s 100ms ? {younger}",
+    ]
+    expect run_command("running log --overdue {options}") == CommandResult { stdout: ids }
+  })
+}
+
+test "the floor gives no timeout to a converter that had none" with scenarios {
+  with_machine(() => {
+    expect run_command("running log --max-loss 10 --at-least 90s") == nothing_running
+    for pid in [7, 8] { add_process(pid, "conv", 5s) }
+    add_document(7, 50_000)
+    expect rows("--at-least 3s") == rows()
+    expect run_command("running log --overdue --at-least 3s") == CommandResult {}
+  })
+}
+
 test "workers and zombies have no rows, even if their converter is hidden" with scenarios {
   with_machine(() => {
     add_process(7, "conv", 5s)

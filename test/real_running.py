@@ -76,9 +76,9 @@ def running(*arguments):
     return subprocess.check_output([PROGRAM, "running", "demo.log", *arguments], text=True)
 
 
-def table():
+def table(*arguments):
     """Returns each row's cells, and the last line."""
-    _, *lines, blank, count = running().splitlines()
+    _, *lines, blank, count = running(*arguments).splitlines()
     assert blank == "", blank
     return [re.split(r"  +", line.strip()) for line in lines], count
 
@@ -160,16 +160,11 @@ def check_logged():
         assert running() == "No converters are running.\n"
 
 
-def kill_overdue(kills):
-    return subprocess.run(["sh", "kill-overdue.sh", "demo.log", kills]).returncode
+def kill_overdue(kills, *options):
+    return subprocess.run(["sh", "kill-overdue.sh", "demo.log", kills, *options]).returncode
 
 
 def check_script():
-    with open(README) as readme, open("kill-overdue.sh", "w") as script:
-        script.write(re.search(r"```sh\n(.*?)```", readme.read(), re.S)[1])
-    os.mkdir("out")
-    os.symlink(PROGRAM, "out/too-long")
-
     assert kill_overdue("new.csv") == 0
     with open("new.csv") as kills:
         assert kills.read() == "pid,time\n"
@@ -208,6 +203,40 @@ def check_script():
     assert "2 converters: 0 completed, 2 killed, 0 left running." in report, report
 
 
+def check_floor():
+    """390 completed at 1.5s, and ten were killed at 30s."""
+    records = [record(10_000_000 + number, CONV, 2_000_000, exits=True) for number in range(400)]
+    with open("ten.csv", "w") as kills:
+        kills.write("pid,time\n")
+        for killed in records[390:]:
+            killed["readings"][-1]["age"], killed["ending"]["exited"]["age"] = 29.5, 30
+            kills.write(f"{killed['process']['pid']},\n")
+    with open("demo.log", "w") as log:
+        log.write("too-long log 1\n" + json.dumps({"boot": "earlier", "records": records}) + "\n")
+
+    def timeouts(*options):
+        return [(int(row[0]), *row[6:]) for row in table("--killed", "ten.csv", *options)[0]]
+
+    family = convert_with_workers()
+    time.sleep(5)
+    younger = convert("medium.pdf")
+    time.sleep(3)
+
+    floor = ["--at-least", "7s"]
+    assert timeouts() == [(family[0], "2s", "<- overdue"), (younger, "2s", "<- overdue")]
+    assert timeouts(*floor) == [(family[0], "7s", "<- overdue"), (younger, "7s")]
+    assert running("--killed", "ten.csv", "--overdue", *floor) == " ".join(map(str, family)) + "\n"
+
+    assert kill_overdue("ten.csv", *floor) == 0
+    wait_until(lambda: not any(map(is_alive, family)))
+    assert is_alive(younger)
+
+
+with open(README) as readme, open("kill-overdue.sh", "w") as script:
+    script.write(re.search(r"```sh\n(.*?)```", readme.read(), re.S)[1])
+os.mkdir("out")
+os.symlink(PROGRAM, "out/too-long")
+
 for name in [CONV, HELPER]:
     with open(name, "w") as script:
         script.write(CONVERTER)
@@ -215,7 +244,7 @@ for name in [CONV, HELPER]:
 write_document("medium.pdf", 2_000_000)
 write_document("large.pdf", 50_000_000)
 
-for check in [check_groups, check_workers, check_logged, check_script]:
+for check in [check_groups, check_workers, check_logged, check_script, check_floor]:
     write_log()
     try:
         check()
