@@ -102,6 +102,13 @@ pub proof fn overdue_is_rare(all: [Group], policy: Policy, converter: Live) {
   }
 }
 
+// No converter is overdue until it's older than the floor.
+pub proof fn floor_spares_the_young(all: [Group], policy: Policy, converter: Live) {
+  claim if Timeouts.new(all, policy) returns limits and limits.is_overdue(converter) {
+    converter.age > policy.floor
+  }
+}
+
 // Each list has an overdue converter, and then its workers.
 fn overdue_ids(converters: [Live], limits: Timeouts) -> List<List<Pid>> {
   spec overdue = converters.filter(converter => limits.is_overdue(converter))

@@ -144,6 +144,14 @@ spec fn is_right(advice: Advice, completions: Int, safe: [Comparison]) -> Bool {
     and every each in safe { chosen.timeout <= each.timeout or not is_worthwhile(each) }
 }
 
+spec fn advice_without_floor(analysis: Analysis) -> Advice {
+  if analysis.too_short is some(too_short) { :give_up(too_short) } else { analysis.advice }
+}
+
+spec fn reaches_past(curve: Curve, oldest_alive: Duration, floor: Duration) -> Bool {
+  floor < curve.end() and floor < oldest_alive and curve.running_at(floor) != 0
+}
+
 // Recommends the shortest timeout that keeps to the policy and is worth having.
 fn advise(
   evidence: Evidence,
@@ -237,13 +245,39 @@ pub fn analyze(evidence: Evidence, oldest_alive: Duration, policy: Policy) -> An
       }
   }
 
-  // Given 20 completions, it recommends the shortest of those that's safe and worthwhile. If
-  // there's none, it gives the true reason.
+  // Before the floor, and given 20 completions, it picks the shortest of those that's safe and
+  // worthwhile. If there's none, it gives the true reason.
   claim if result is some(analysis) {
     safe = analysis.comparisons.filter(
       each => is_safe(evidence.stretches, oldest_alive, analysis.curve, policy, each.timeout)
     )
-    is_right(analysis.advice, curves.completions_on(evidence.stretches, analysis.curve), safe)
+    completions = curves.completions_on(evidence.stretches, analysis.curve)
+    is_right(advice_without_floor(analysis), completions, safe)
+  }
+
+  // Only a timeout that's shorter than the floor is replaced. The floor takes its place if the
+  // evidence reaches past it, and otherwise none does.
+  claim if result is some(analysis) and analysis.too_short is some(too_short) {
+    too_short.timeout < policy.floor
+      and if reaches_past(analysis.curve, oldest_alive, policy.floor) {
+        analysis.advice is :give_up(chosen) and chosen.timeout == policy.floor
+      } else {
+        analysis.advice is :no_timeout(:floor_lacks_evidence)
+      }
+  }
+
+  // The floor never loses more than the timeout that it replaces, even if none is stuck.
+  claim if result is some(analysis)
+      and analysis.too_short is some(too_short)
+      and analysis.advice is :give_up(chosen) {
+    chosen.lost <= too_short.lost and chosen.stopped <= too_short.stopped
+  }
+
+  // No timeout is shorter than the floor, and each is given with its own loss.
+  claim if result is some(analysis) and analysis.advice is :give_up(chosen) {
+    chosen.timeout >= policy.floor
+      and analysis.curve.running_at(chosen.timeout) == chosen.stopped
+      and chosen.lost == chosen.stopped - analysis.curve.unfinished()
   }
 
   // Some converter was seen to outlive the timeout.
@@ -290,6 +324,12 @@ pub fn analyze(evidence: Evidence, oldest_alive: Duration, policy: Policy) -> An
 
   if advice is :give_up(chosen) and chosen.timeout < policy.floor {
     raised = advise_floor(evidence, oldest_alive, curve, policy.floor)
+    proof if raised is :give_up(floor) {
+      curves.never_rises(curve, chosen.timeout, floor.timeout)
+      prove curves.estimate(evidence.stretches, curve.start, floor.timeout) == floor.stopped
+      curves.falls_at_completions(evidence.stretches, curve.start, floor.timeout, curve.end())
+    }
+
     return Analysis { curve, comparisons, advice: raised, too_short: chosen }
   }
 
