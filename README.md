@@ -44,6 +44,12 @@ To list a kill whose time isn't known, leave the time blank, as for 4712. That r
 
     too-long: more than one converter in the log fits 2 listed kills
 
+**To give every document some time, set a floor.** Pass `--at-least 90s` to `report` and `running`. The time has to be a whole number of seconds, 1s or more. Where a group's timeout is shorter, the floor takes its place, round or not, with its own row, loss and saving. The group then ends with a line such as:
+
+    Without --at-least it would be 5s.
+
+Other groups stay as they are, including those with no timeout. **If a group's evidence doesn't reach past the floor, it gets no timeout,** so none of its converters is overdue. That happens if your intake system has always killed them at 60s, and you ask for 90s. The report says so, and still ends with that line.
+
 ## Acting on the timeouts
 `running` takes `report`'s options, and works whether or not an observer is writing the log. It shows the live converters of every program in the log, or just of those that you name, oldest first:
 
@@ -78,7 +84,7 @@ echo "$overdue" | while read -r converter workers; do
 done
 ```
 
-Save it as kill-overdue.sh, and run `sh kill-overdue.sh demo.log killed.csv`, followed by any programs and limits. If your list has other columns, or another order, change the header and the row to match. Its limits are these:
+Save it as kill-overdue.sh, and run `sh kill-overdue.sh demo.log killed.csv`, followed by any programs and options, such as `--at-least 90s`. If your list has other columns, or another order, change the header and the row to match. Its limits are these:
 - **An orphaned worker can look like a converter,** and be killed as one. `running` looks just once, so this can happen even if the observer knew it as a worker. An orphan, or a worker that starts after the listing, isn't on its converter's line, and runs on.
 - **A converter can end between the listing and the kill.** It then counts as killed, though it completed. If its id has already gone to another process, that one is killed instead, so never act on an old listing.
 - A kill of a converter that the observer never saw gets the warning that no converter fits it. So can one that's made over five minutes after the observer stopped.
@@ -89,6 +95,8 @@ The curves are Kaplan-Meier estimates, in which a converter counts only at the a
 It recommends the shortest round timeout that lies inside the curve, is below an age at which a converter of the group was seen alive, loses the completions of at most 1% of documents (`--max-loss`), and saves at least as large a share of processor time as it loses. The curve needs 20 completions first. A timeout doesn't qualify if the curve is at 0% by then, since it gives no weight to the converters that were still running.
 
 Converters that outlast the evidence count as lost completions, unless they can be called stuck. For that, they have to be at most 5% of all (`--max-stuck`), five converters have to have been watched at twice the timeout's age, and no older one may have been seen to complete. With `--max-stuck 0`, none is ever called stuck.
+
+The floor comes last, and replaces that timeout if it's longer. It stops only converters that the shorter timeout would have stopped, so its loss and its saving aren't judged again. But the evidence has to reach past it: it has to lie inside the curve, where that's above 0%, and below an age at which a converter of the group was seen alive.
 
 ## Where it can mislead
 - **These look like completions:**
@@ -124,18 +132,19 @@ Converters that outlast the evidence count as lost completions, unless they can 
 - The report's curve covers a whole run of watched ages, and no other run has more completions.
 
 **Timeouts**
-- Every round timeout inside the curve is compared. If the curve has 20 completions and any of them qualifies, the shortest that does is recommended. Otherwise none is, and the reason is the true one. "Qualifies" and "stuck" mean just what "How it chooses" says. The share of processor time that a timeout saves is only tested.
-- If a timeout is recommended, a converter was watched at that age and just beyond it, and it's below the group's oldest age. The curve falls by no more than `--max-loss` after it, and stands no higher there than `--max-loss` and `--max-stuck` together. These are facts about the estimate, and not promises about future documents.
+- Every round timeout inside the curve is compared. If the curve has 20 completions and any of them qualifies, the shortest that does is recommended, unless it's below the floor. If none does, or there are fewer completions, none is recommended, and the reason is the true one. "Qualifies" and "stuck" mean just what "How it chooses" says. The share of processor time that a timeout saves is only tested.
+- No timeout shorter than the floor is recommended. One that would have been is replaced by exactly the floor if the evidence reaches past that, and otherwise by none. The floor's loss is the curve's own at that age, and no more than that of the timeout it replaces. Its row in the table is only tested.
+- If a timeout is recommended, even the floor, a converter was watched at that age and just beyond it, and it's below the group's oldest age. The curve falls by no more than `--max-loss` after it, and stands no higher there than `--max-loss` and `--max-stuck` together. These are facts about the estimate, and not promises about future documents.
 - If a recommended timeout is said to lose nothing, no converter was seen to complete between it and the curve's end, and the curve ends above 0%.
 
 **What's running now**
-- A converter is overdue just when it's older than the timeout that's recommended for its own group. So it never is unless that group's curve has 20 completions, and stands no higher at the converter's age than `--max-loss` and `--max-stuck` together.
+- A converter is overdue just when it's older than the timeout that's recommended for its own group. So it never is unless it's older than the floor, and that group's curve has 20 completions and stands no higher at the converter's age than `--max-loss` and `--max-stuck` together.
 - Each converter that's found was alive at the look. Either the log has its boot, id and start, and it keeps its logged program and size, or its command was recognized, and then it has no group unless its size was told. Recognizing a command is only tested.
 - `--overdue` takes just the overdue ones among those, each with its workers. Each worker was alive and descends from its converter, and no process is named twice. That no converter or worker is missed, and the order of the converters, are only tested.
 - `running` signals no process and changes no file, and looks at the processes only after reading the log and the list. If it can't read a process, it asks the kernel whether that exists, which sends nothing.
 - That its chances are written just as `chance` writes them is only tested.
 
-But for that warning about kills and what `running` leaves alone or reads first, the proofs stop short of the commands. That `report`, `chance` and `running` pass on the right list, group and limits, and print the answers that they get, is only tested.
+But for that warning about kills and what `running` leaves alone or reads first, the proofs stop short of the commands. That `report`, `chance` and `running` pass on the right list, group, limits and floor, and print the answers that they get, is only tested.
 
 ## What's only tested
 Everything else is, including reading /proc, recognizing converters and their inputs, the log's format, processor time, and the printed text. The tests compare the estimates with slow models, a published curve, and three simulations whose true lifetimes are known. In one, only hung converters are killed. In the other two, kills and completions fall at the same ages, and in one of those the observer stalls or crashes every few samples. In all three, a kill says nothing about when a converter of that age would have completed, as the estimate assumes. The tests also stop the observer by signals, kills and power cuts, end converters in the middle of a sample, and run it against real processes. They run `running`, and the script above, against real processes too.
