@@ -50,11 +50,7 @@ pub data Comparison {
   saved_share: F64,    // of all the processor time within the evidence
 }
 
-pub fn compare(
-  evidence: Evidence,
-  curve: Curve,
-  ages: [Duration] = round_ages,
-) -> List<Comparison> {
+pub fn compare(usage: Usage, curve: Curve, ages: [Duration]) -> List<Comparison> {
   claim result.map(comparison => comparison.timeout)
     == ages.filter(age => curve.start < age and age < curve.end())
   claim every comparison in result {
@@ -63,7 +59,6 @@ pub fn compare(
       and comparison.lost == comparison.stopped - curve.unfinished()
   }
 
-  usage = Usage.new(evidence, curve)
   total_seconds = usage.seconds_after(curve.start)
   var comparisons = List<Comparison>()
   for timeout in ages {
@@ -210,13 +205,8 @@ fn advise(
 
 // Recommends the floor in place of a shorter timeout. It stops fewer converters, so it keeps to the
 // allowed loss too. But like any timeout, it needs evidence of converters that ran on past it.
-fn advise_floor(
-  evidence: Evidence,
-  oldest_alive: Duration,
-  curve: Curve,
-  floor: Duration,
-) -> Advice {
-  if compare(evidence, curve, [floor]) is [comparison]
+fn advise_floor(usage: Usage, oldest_alive: Duration, curve: Curve, floor: Duration) -> Advice {
+  if compare(usage, curve, [floor]) is [comparison]
       and floor < oldest_alive
       and comparison.stopped > 0 {
     return :give_up(comparison)
@@ -312,7 +302,8 @@ pub fn analyze(evidence: Evidence, oldest_alive: Duration, policy: Policy) -> An
   }
 
   curve = try Curve.best(evidence)
-  comparisons = compare(evidence, curve)
+  usage = Usage.new(evidence, curve)
+  comparisons = compare(usage, curve, round_ages)
   advice = advise(evidence, oldest_alive, curve, comparisons, policy)
   proof if advice is :give_up(chosen) {
     prove curves.estimate(evidence.stretches, curve.start, chosen.timeout) == chosen.stopped
@@ -323,7 +314,7 @@ pub fn analyze(evidence: Evidence, oldest_alive: Duration, policy: Policy) -> An
   }
 
   if advice is :give_up(chosen) and chosen.timeout < policy.floor {
-    raised = advise_floor(evidence, oldest_alive, curve, policy.floor)
+    raised = advise_floor(usage, oldest_alive, curve, policy.floor)
     proof if raised is :give_up(floor) {
       curves.never_rises(curve, chosen.timeout, floor.timeout)
       prove curves.estimate(evidence.stretches, curve.start, floor.timeout) == floor.stopped

@@ -15,7 +15,8 @@ fn advice_for(take stretches: List<Stretch>, policy: Policy = usual) -> Text {
 
 test "each timeout is compared by what it saves and what it loses" {
   evidence = Evidence.new(completed(8, 4s) + completed(1, 8s) + left_running(1, 20s))
-  comparisons = compare(evidence, Curve.from_age(evidence, 0s))
+  curve = Curve.from_age(evidence, 0s)
+  comparisons = compare(Usage.new(evidence, curve), curve, round_ages)
   expect comparisons.map(each => each.timeout) == [100ms, 200ms, 500ms, 1s, 2s, 5s, 10s]
 
   five = comparisons[5]
