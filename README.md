@@ -127,24 +127,28 @@ The floor comes last, and replaces that timeout if it's longer. It stops only co
 
 **Curves and chances**
 - Each age's counts of watched and completed converters are exact.
-- A curve never rises, and has no age at which nothing was watched. At each age it equals the Kaplan-Meier estimate, with every fall rounded to 15 decimal places.
+- A curve never rises, and has no age at which nothing was watched. At each age it equals the Kaplan-Meier estimate, rounded down to 15 decimal places at every fall.
 - The chance of completing is what that estimate falls by, starting from the converter's age. It's known if some converter was watched at every age in that time. Otherwise it's unknown, unless the estimate fell to 0 before the first gap, and then it's 100%. A known chance is above 0 just when some converter was seen to complete in that time.
 - The report's curve covers a whole run of watched ages, and no other run has more completions.
 
 **Timeouts**
-- Every round timeout inside the curve is compared. If the curve has 20 completions and any of them qualifies, the shortest that does is recommended, unless it's below the floor. If none does, or there are fewer completions, none is recommended, and the reason is the true one. "Qualifies" and "stuck" mean just what "How it chooses" says. The share of processor time that a timeout saves is only tested.
+- Every round timeout inside the curve is compared. Given 20 completions, the shortest one that meets the rules in "How it chooses" is recommended, unless it's below the floor. If none meets them, or there are fewer completions, none is recommended, and the reason is the true one. The share of processor time that a timeout saves is only tested.
+- Those rules are proved of the rounded curve. So a timeout that loses exactly `--max-loss`, such as 3 documents in 300, can be passed over.
 - No timeout shorter than the floor is recommended. One that would have been is replaced by exactly the floor if the evidence reaches past that, and otherwise by none. The floor's loss is the curve's own at that age, and no more than that of the timeout it replaces. Its row in the table is only tested.
 - If a timeout is recommended, even the floor, a converter was watched at that age and just beyond it, and it's below the group's oldest age. The curve falls by no more than `--max-loss` after it, and stands no higher there than `--max-loss` and `--max-stuck` together. These are facts about the estimate, and not promises about future documents.
 - If a recommended timeout is said to lose nothing, no converter was seen to complete between it and the curve's end, and the curve ends above 0%.
 
 **What's running now**
-- A converter is overdue just when it's older than the timeout that's recommended for its own group. So it never is unless it's older than the floor, and that group's curve has 20 completions and stands no higher at the converter's age than `--max-loss` and `--max-stuck` together.
-- Each converter that's found was alive at the look. Either the log has its boot, id and start, and it keeps its logged program and size, or its command was recognized, and then it has no group unless its size was told. Recognizing a command is only tested.
+- A converter is overdue just when it's older than the timeout that's recommended for its own group.
+- An overdue converter is older than the floor, and its group's curve has 20 completions. At its age, or at the curve's end if it's older, the share still running is at most `--max-loss` and `--max-stuck` together.
+- Each converter that's found was alive when `running` looked. If the log has its boot, id and start, it keeps its logged program and size. Otherwise its command was recognized, and it has no group unless an input was found for it.
 - `--overdue` takes just the overdue ones among those, each with its workers. Each worker was alive and descends from its converter, and no process is named twice. That no converter or worker is missed, and the order of the converters, are only tested.
 - `running` signals no process and changes no file, and looks at the processes only after reading the log and the list. If it can't read a process, it asks the kernel whether that exists, which sends nothing.
 - That its chances are written just as `chance` writes them is only tested.
 
-But for that warning about kills and what `running` leaves alone or reads first, the proofs stop short of the commands. That `report`, `chance` and `running` pass on the right list, group, limits and floor, and print the answers that they get, is only tested.
+**Where the proofs stop**
+- They take each converter's program and input size as given. Recognizing it and finding its document are only tested. If the wrong file is taken for its document, it goes in the wrong group, and can be overdue by that group's timeout.
+- That `report`, `chance` and `running` pass on the right list, group, limits and floor, and print the answers that they get, is only tested.
 
 ## What's only tested
 Everything else is, including reading /proc, recognizing converters and their inputs, the log's format, processor time, and the printed text. The tests compare the estimates with slow models, a published curve, and three simulations whose true lifetimes are known. In one, only hung converters are killed. In the other two, kills and completions fall at the same ages, and in one of those the observer stalls or crashes every few samples. In all three, a kill says nothing about when a converter of that age would have completed, as the estimate assumes. The tests also stop the observer by signals, kills and power cuts, end converters in the middle of a sample, and run it against real processes. They run `running`, and the script above, against real processes too.
