@@ -42,3 +42,61 @@ These follow the written rules, but could hurt. Each was tried.
 - Documents with spaces, non-UTF-8 names or future dates, behind links, or on standard input. Programs with long names or parentheses.
 - README.md's demo, and its kill script beside a live observer, with and without a floor.
 - Half a million converters with 200,000 listed kills, which took under a second.
+
+## 2027-01-09, a second review, at 536aa48
+The code hasn't changed since the review above, so its four bugs stand.
+
+### Bugs, worst first
+For 5 and 6, `ocr` is a `#!/bin/sh` script that sleeps for 5s, `doc` is 2 MB, and `ocr.conf` is 300 bytes. In the log, `ocr` has the timeout 2s under 100 kB, and 1m from 1 MB to 10 MB.
+
+**5. A converter that a shell runs last is taken to have started with the shell, so it can be killed at once, despite the floor.** Bash runs its last command in its own process, and `exec` does so in any shell.
+- Input: another process holds `lock` for 8s, and the intake system queues a job with `bash -c 'flock lock true; ./ocr ocr.conf'`. Run `running --at-least 7s` 0.3s after the lock is freed.
+- Right: not overdue. `ocr` has run for 0.3s, and the ticket says that every document gets the floor, and that no converter younger than it is overdue.
+- Seen: age 8.2s, `<- overdue`, and `--overdue` names it. So does `(flock 9; ./ocr ocr.conf) 9>lock &`.
+- Input: `bash -c 'sleep .2; cp doc work/doc; ./ocr --config=ocr.conf work/doc'`, and `running` 3s later.
+- Right: 1 MB to 10 MB, not overdue. The document was written before `ocr` started, and NOTES.md leaves out only files written since.
+- Seen: `inputs under 100 kB`, `<- overdue`, and `--overdue` names it. `watch` logs it with 300 bytes. Without `--config` it has no group. Nothing warns.
+
+**6. A converter that changes its folder loses its document, so it can get another group's timeout and be killed.**
+- Input: `ocr` begins with `exec 3<"$2"; cd work`. Start `./ocr --config=$PWD/ocr.conf doc`, and run `running` 3s later.
+- Right: 1 MB to 10 MB, timeout 1m, not overdue. `doc` is the largest file among its arguments, hasn't moved, and is open in the converter.
+- Seen: `inputs under 100 kB`, timeout 2s, `<- overdue`, and `--overdue` names it. `watch` logs it with 300 bytes. Nothing warns. Without the `cd` the answer is right.
+
+**7. With `--killed` given twice, the first list is ignored, and its converters count as completed.**
+- Input: 300 converters complete at 1.5s, and ten are found gone at 61s. Five of those are in a.csv, and five in b.csv. Run `report LOG --killed a.csv --killed b.csv`.
+- Right: `300 completed, 10 killed` and `Give up after 2s`, as with one list of all ten, or else a wrong command line. SPEC.md says that a converter listed as killed never counts as completed.
+- Seen: `305 completed, 5 killed`, no timeout, no warning, and exit code 0. The first list needn't even exist.
+- README.md's script leads to this. `sh kill-overdue.sh LOG own.csv --killed intake.csv` writes its kills to own.csv, and never has that list read.
+
+**8. Asking README.md's kill script for help damages the list of kills.**
+- Input: `sh kill-overdue.sh LOG killed.csv --help`, or `-h`. README.md says that any options may follow.
+- Right: the list is unchanged, since nothing was killed.
+- Seen: it exits with 0, having passed the help's words to `kill -KILL`, which dash refuses, and added nine rows such as `usage:,2027-01-09T02:51:44Z`. From then on `report` and the script both fail with `pid: must be a whole number`, so nothing is killed until the list is mended by hand.
+
+**9. Three more kinds of converter are never seen, and nothing warns.** By NOTES.md each should be recorded, as an interpreter's script or by its `#!` line.
+- `java -cp lib.jar Conv.java doc`, during `watch LOG Conv.java`. It's recorded with no class path, or with two jars.
+- `./Rechnungsdatenübernahme doc`, a `#!/usr/bin/tclsh` script whose name has the `ü` at its 15th and 16th bytes. Spelled with `ue`, it's recorded.
+- `python3 pk/mypkg/ doc`, during `watch LOG mypkg`. Without the last `/`, it's recorded.
+- The other way round, `python3 - ocr < other.py` is recorded as an `ocr`, though it only mentions that name.
+
+**10. A thread can be recorded as a converter, and its end as a completion.** This is rare, since an id has to come round within one interval of its converter's end.
+- Input: two converters are watched, A and B, and B keeps starting threads. Ids come round at 32,768 here. A exits, and before the next sample one of B's threads gets A's id, and runs for 3s. Stop the observer while B is still running.
+- Right: B's group has `1 converter: 0 completed, 0 killed, 1 left running`. A converter that's still running never counts as completed.
+- Seen: `2 converters: 1 completed, 0 killed, 1 left running`.
+
+### For the owner to decide
+These follow the written rules, but could hurt. Each was tried.
+- **Quick documents are left out of every share, though the report says that they're in.** At the default interval, 490 converters took 0.1s and ten took 5s. `report` saw 57, said "Shares are of the converters that reach 15ms", and gave 17.5% as lost at 2s, where the truth is 2%. `chance --age 50ms --within 500ms` said 0%, where it's 98%.
+- **Starting the observer first doesn't keep orphans out,** as README.md suggests. Thirty scripts took 0.1s each, and left a watchdog subshell for 4s. The report had 90% still running at 2s.
+- **A wrapper script that ends in `exec` at once isn't seen under its own name,** and nothing warns.
+- **Watching `java` groups by the jar,** if that's the largest file. A 2 MB document was logged as 20 MB.
+- **Time spent paused counts as age.** A converter that got SIGSTOP at 0.1s was overdue at 2s.
+- **An orphaned worker's processor time can be lost, even though samples saw it.** One used 1s and ended, and then fifty brief workers used 1s more. The log has 1.01s.
+- **A `touch` of the log before the observer's first save stops it,** at that save, with "it has changed since it was read". What it had seen is lost.
+
+### Also tried, with nothing wrong
+- A log that's moved, deleted, replaced, added to or at the file size limit while in use. Each stops the observer with an error. `chmod`, `chown`, a hard link, a copy and a report do no harm, before or after the first save.
+- Processor time against known amounts, with nested, piped, brief and orphaned workers, apart from the case above.
+- 23 odd lists of arguments, such as names with newlines, one of 100,000 bytes, and 100,000 arguments. None stopped the observer.
+- 19 lists of kills, with bare CRs, cut rows, repeated columns and odd times. None lost a kill without an error or a warning.
+- The edges of `chance --size` and `--age`, and two copies of the kill script at once.
