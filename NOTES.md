@@ -19,6 +19,7 @@
 13. `--overdue` names only overdue converters and their workers, each once, and never a process that merely has a logged converter's id.
 14. `running` signals no process and changes no file.
 15. No timeout shorter than the floor (`--at-least`) is recommended, and no converter younger than the floor is overdue.
+16. For a converter that stays in its folder, every path to the same document gives the same group.
 
 ## Other rules
 - A program is named by its file name. A process matches if it runs that file, directly, by its `#!` line, or as the script of sh, bash, dash, python, perl, ruby, php, node or java. A jar counts if it follows `-jar` or is the whole class path. The common options of those interpreters are known, and any other is taken to be one word long.
@@ -27,6 +28,7 @@
 - A worker's processor time is kept when it ends. If nobody waits for it, time that no sample saw the workers use may be missed.
 - A converter keeps the program and the input size that it had when it was first seen.
 - Its input is the largest regular file among its arguments, or else a file on its standard input. With neither, its size is unknown, and so is an empty document's. An argument names a file only as a path or as `-OPTION=PATH`, so not as a `file:` URL. A file doesn't count if it's empty, has been written since the converter started, or is open in the converter only for writing. Any other output, such as an old one that it hasn't yet opened, can be mistaken for its input.
+- A path means the file that the converter would open by it now, whatever dots and links it has. But one that climbs above the converter's folder is followed from the converter's root. So it isn't found if that folder has been removed, lies outside that root, or is below a folder that `too-long` may not enter.
 - Sizes are grouped at 100 kB, 1 MB, 10 MB and 100 MB.
 - A converter that starts and ends between two samples is never seen, so shares are of those that lived long enough to be. Processor time before its first sample, or after its last, may be missed.
 - A completion is dated to the sample that found the converter gone, so it's up to one interval late, or more if that sample was late too. Samples run late when thousands of short-lived converters run at once. A sample has one instant, for those that it finds alive and those that it finds ended.

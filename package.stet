@@ -5,4 +5,4 @@ limits src/main.stet
   // A converter's input may be anywhere. Only its size and times are looked at.
   may read anything
   may edit $1
-  only src/recognition may use system.any_path
+  only src/process_files may use system.any_path

@@ -1,10 +1,10 @@
 // Tells whether a process is a converter, and how large its input is.
 
-import file_details
 import io
 import system { FileTime }
 import unix { Metadata }
 import ./interpreters
+import ./process_files
 import ./processes { Status }
 import ./records { Pid }
 
@@ -63,42 +63,13 @@ fn position_of(program: Str, kernel_name: Str, words: [Text]) -> Int? {
 
 // The input is the largest file that the arguments name, or else the file on standard input.
 fn input_size(pid: Pid, arguments: [Text], started: Moment) -> Size? {
-  outputs = open_only_to_write(pid)
+  outputs = process_files.open_only_to_write(pid)
   sizes = arguments.filter_map(argument => {
     name = if argument.starts_with("-") { try argument.cut('=').1 } else { argument[..] }
-    size_if_input(try look_up(pid, as_seen_by_converter(name)), outputs, started)
+    size_if_input(try process_files.find(pid, name), outputs, started)
   })
 
-  sizes.max() else size_if_input(try look_up(pid, "fd/0"), outputs, started)
-}
-
-// Returns the way from /proc/PID to the file that the converter means by this name.
-fn as_seen_by_converter(name: Str) -> Text {
-  // These mean something else to each process that looks them up.
-  if name == "/dev/stdin" { return "fd/0" }
-  if name == "/dev/stdout" { return "fd/1" }
-  if name == "/dev/stderr" { return "fd/2" }
-  if name.strip_prefix("/dev/fd/") is some(descriptor) { return "fd/{descriptor}" }
-  for folder in ["/proc/self/", "/proc/thread-self/"] {
-    if name.strip_prefix(folder) is some(rest) { return rest }
-  }
-
-  // These links lead to the folders that the converter sees, even in a container.
-  if name.starts_with("/") { "root{name}" } else { "cwd/{name}" }
-}
-
-// Most arguments aren't files at all, so no failure to look one up is worth reporting.
-fn look_up(pid: Pid, name: Str, follow: Bool = true) -> Metadata? {
-  file_details.metadata(system.any_path("/proc/{pid}/{name}"), follow) catch _ { none }
-}
-
-// The mode of each link in fd/ says how its file was opened.
-fn open_only_to_write(pid: Pid) -> List<Metadata> {
-  descriptors = io.list_names("/proc/{pid}/fd") catch _ { return [] }
-  descriptors.filter_map(descriptor => {
-    link = try look_up(pid, "fd/{descriptor}", follow: false)
-    if link.mode & 0o600 == 0o200 { look_up(pid, "fd/{descriptor}") } else { none }
-  })
+  sizes.max() else size_if_input(try process_files.standard_input(pid), outputs, started)
 }
 
 // Times alone can't tell an output that was created at the very start from a document that was

@@ -1,3 +1,4 @@
+import file_details
 import system { FakeDisk }
 import ./records { ProcessKey }
 
@@ -136,7 +137,10 @@ test "an output that's created at the very start isn't the input" {
 
 test "a descriptor that's named is the converter's, and not the observer's" {
   Fs.files["/proc/7/fd/3"] = List.filled(500, u8(0))
-  Fs.files["/proc/7/root/dev/fd/3"] = List.filled(900, u8(0))  // This leads to /proc/self.
+  Fs.files["/proc/self/fd/3"] = List.filled(900, u8(0))
+  Fs.files["/proc/7/root/proc/self/fd/3"] = List.filled(900, u8(0))
+  io.make_folders("/proc/7/root/dev")
+  file_details.make_symlink("/proc/self/fd", "/proc/7/root/dev/fd")
   expect identify_command("ocr /dev/fd/3")?.input_bytes == 500
 }
 

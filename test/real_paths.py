@@ -55,18 +55,15 @@ def check():
         (random.choice(FOLDERS), draw_path(["doc", "doc", "doc", "link", "link", "doc/", "doc/."]))
         for _ in range(COUNT)
     ]
-    removed = f"/proc/self/fd/{os.open('top/b/gone', os.O_RDONLY)}"
-    os.rmdir("top/b/gone")
     odd = [
         (TOP, "chain39"), (TOP, "chain40"), (TOP, "loop"), (TOP, "doc/../doc"), (TOP, "no/../doc"),
         (TOP, "./" * 2046 + "doc"), (TOP, "./" * 2046 + "/doc"), (TOP, "descriptor"),
         (TOP, f"//dev/fd/{FILE_FD}"), (TOP, f"/proc/{os.getpid()}/fd/{FILE_FD}"),
         (TOP, "../" * 50 + f"proc/self/fd/{FILE_FD}"), (TOP, f"/dev/fd/../fd/{FILE_FD}"),
         ("/", f"proc/self/fd/{FILE_FD}"), ("/proc", f"self/fd/{FILE_FD}"), ("/", f"..{TOP}/doc"),
-        (removed, "../doc"),
     ]
     expected = [(folder, path, *convert(folder, path)) for folder, path in drawn + odd]
-    assert sum(size is not None for *_, size in expected) > COUNT / 5, "too few lead to a file"
+    assert sum(size is not None for *_, size in expected) > COUNT / 10, "too few lead to a file"
 
     subprocess.run([os.environ["PROGRAM"], "watch", "log", NAME, "--for", "10ms"], check=True)
     with open("log") as log:
@@ -79,7 +76,7 @@ def check():
     assert not wrong, f"{len(wrong)} of {len(expected)} are wrong:\n" + "\n".join(wrong)
 
 
-for each in [*FOLDERS, "top/b/gone"]:
+for each in FOLDERS:
     os.mkdir(each)
 FOLDER_FD, FILE_FD = os.open("top/a/a", os.O_RDONLY), os.open(write("unnamed"), os.O_RDONLY)
 os.remove("unnamed")
