@@ -26,6 +26,9 @@ echo
 read -t 120
 """
 
+OPEN_LAST = 'exec 3< "${@: -1}"'
+OPEN_OTHERS = "exec 3< fonts.dat; sleep 1; exec 4<> out; cat fonts.dat >&4"
+
 # Each has a shell's command, what the converter does first, and the size that it's grouped by.
 CASES = [
     ("./ocr --config=ocr.conf", "", CONFIG),
@@ -34,6 +37,9 @@ CASES = [
     ("cd sub; ../ocr --config=ocr.conf --in=../doc", "", DOC),
     ("cd sub/deeper; ../../ocr --config=../ocr.conf ../../doc", "", DOC),
     ("cd linked; ../../ocr ../doc", "", FAR_DOC),
+    ("./ocr --config=$PWD/ocr.conf doc", f"{OPEN_LAST}; cd work", DOC),
+    ("sleep .2; cp doc work/doc; ./ocr --config=ocr.conf work/doc", OPEN_LAST, DOC),
+    ("./ocr doc out", OPEN_OTHERS, DOC),
 ]
 started = []
 
@@ -49,6 +55,7 @@ def set_up(folder):
     os.symlink("far/in", f"{folder}/linked")
     for path, size in [
         ("ocr.conf", CONFIG), ("sub/ocr.conf", CONFIG), ("doc", DOC), ("far/doc", FAR_DOC),
+        ("fonts.dat", FAR_DOC),
     ]:
         write(f"{folder}/{path}", size)
     with open(f"{folder}/{NAME}", "w") as script:
