@@ -27,7 +27,10 @@
 - A converter that exits has completed, even with an error, or while its workers run on. Their time stops counting then.
 - A worker's processor time is kept when it ends. If nobody waits for it, time that no sample saw the workers use may be missed.
 - A converter keeps the program and the input size that it had when it was first seen.
-- Its input is the largest regular file among its arguments, or else a file on its standard input. With neither, its size is unknown, and so is an empty document's. An argument names a file only as a path or as `-OPTION=PATH`, so not as a `file:` URL. A file doesn't count if it's empty, has been written since the converter started, or is open in the converter only for writing. Any other output, such as an old one that it hasn't yet opened, can be mistaken for its input.
+- Its input is the largest regular file among its arguments, or else a file on its standard input. With neither, its size is unknown, and so is an empty document's. An argument names a file only as a path or as `-OPTION=PATH`, so not as a `file:` URL. Except as below, a file doesn't count if it's empty, has been written since the converter started, or is open in the converter only for writing. Any other output, such as an old one that it hasn't yet opened, can be mistaken for its input.
+- A regular file that the converter itself has open only for reading, on every descriptor, is among its arguments' files if an argument ends in its name. That's so wherever it lies and whenever it was written, but not if it's empty. The name has to be the whole of the path's last part, so `mydoc` doesn't end in `doc`. It's the file's own name, so not a link's, and a removed file has none.
+- Such a file also counts if an argument leads to it under another name, as a link or `/dev/stdin` does, or rule 16 wouldn't hold for a document that was just copied.
+- A converter's age is that of its process, including any time before the process became the converter.
 - A path means the file that the converter would open by it now, whatever dots and links it has. But one that climbs above the converter's folder is followed from the converter's root. So it isn't found if that folder has been removed, lies outside that root, or is below a folder that `too-long` may not enter.
 - Sizes are grouped at 100 kB, 1 MB, 10 MB and 100 MB.
 - A converter that starts and ends between two samples is never seen, so shares are of those that lived long enough to be. Processor time before its first sample, or after its last, may be missed.

@@ -79,12 +79,20 @@ fn from_root(pid: Pid, link: Route) -> Route? {
 
 pub fn standard_input(pid: Pid) -> Metadata? { look_up(["{pid}", "fd", "0"]) }
 
-// The mode of each link in fd/ says how its file was opened.
-pub fn open_only_to_write(pid: Pid) -> List<Metadata> {
-  descriptors = io.list_names("/proc/{pid}/fd") catch _ { return [] }
-  descriptors.filter_map(descriptor => {
-    route: Route = ["{pid}", "fd", descriptor]
-    if (try look_up(route, follow: false)).mode & 0o600 == 0o200 { look_up(route) } else { none }
+// A regular file that a process has open. Its path is none if it has been removed.
+pub data Descriptor { file: Metadata, path: Text?, can_read: Bool, can_write: Bool }
+
+pub fn descriptors(pid: Pid) -> List<Descriptor> {
+  numbers = io.list_names("/proc/{pid}/fd") catch _ { return [] }
+  numbers.filter_map(number => {
+    link: Route = ["{pid}", "fd", number]
+    file = try look_up(link)
+    if file.kind is not :file { return none }
+
+    // The mode of the link says how its file was opened.
+    mode = (try look_up(link, follow: false)).mode
+    (can_read, can_write) = (mode & 0o400 != 0, mode & 0o200 != 0)
+    Descriptor { file, path: real_path(link), can_read, can_write }
   })
 }
 

@@ -4,7 +4,7 @@ import io
 import system { FileTime }
 import unix { Metadata }
 import ./interpreters
-import ./process_files
+import ./process_files { Descriptor }
 import ./processes { Status }
 import ./records { Pid }
 
@@ -63,22 +63,44 @@ fn position_of(program: Str, kernel_name: Str, words: [Text]) -> Int? {
 
 // The input is the largest file that the arguments name, or else the file on standard input.
 fn input_size(pid: Pid, arguments: [Text], started: Moment) -> Size? {
-  outputs = process_files.open_only_to_write(pid)
-  sizes = arguments.filter_map(argument => {
-    name = if argument.starts_with("-") { try argument.cut('=').1 } else { argument[..] }
-    size_if_input(try process_files.find(pid, name), outputs, started)
+  paths = arguments.filter_map(argument => {
+    if argument.starts_with("-") { argument.cut('=').1 } else { some(argument[..]) }
   })
 
-  sizes.max() else size_if_input(try process_files.standard_input(pid), outputs, started)
+  // In this order, a document is found even if the converter opens it and moves meanwhile.
+  found = paths.filter_map(path => process_files.find(pid, path))
+  open = process_files.descriptors(pid)
+
+  // A file that it's reading counts wherever it is, and whenever it was written.
+  names = Set.of(paths.map(path => copy file_name(path)))
+  being_read = open.filter(each => {
+    is_named = (each.path is some(path) and names.has(file_name(path)))
+      or found.any(file => file.is_same_file(each.file))
+    is_named and is_only_read(each, open)
+  })
+
+  files =
+    being_read.map(each => each.file) + found.filter(file => not is_output(file, open, started))
+  if files.filter_map(document_size).max() is some(size) { return size }
+
+  redirected = try process_files.standard_input(pid)
+  if is_output(redirected, open, started) { none } else { document_size(redirected) }
+}
+
+fn is_only_read(descriptor: Descriptor, open: [Descriptor]) -> Bool {
+  descriptor.can_read
+    and not open.any(other => other.can_write and other.file.is_same_file(descriptor.file))
 }
 
 // Times alone can't tell an output that was created at the very start from a document that was
-// saved just before it. But such an output is usually still empty, or open to be written.
-fn size_if_input(file: Metadata, outputs: [Metadata], started: Moment) -> Size? {
-  is_output = file.size == 0
-    or outputs.any(output => output.is_same_file(file))
-    or is_written_since(file, started)
-  if file.kind is :file and not is_output { Size.of(file.size) } else { none }
+// saved just before it. But such an output is usually open to be written, or else still empty.
+fn is_output(file: Metadata, open: [Descriptor], started: Moment) -> Bool {
+  is_written_since(file, started)
+    or open.any(each => each.can_write and not each.can_read and each.file.is_same_file(file))
+}
+
+fn document_size(file: Metadata) -> Size? {
+  if file.kind is :file and file.size > 0 { Size.of(file.size) } else { none }
 }
 
 // Such a file is an output. Both times have to say so, since a client's document may be dated in

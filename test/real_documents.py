@@ -14,6 +14,7 @@ CONFIG, DOC, FAR_DOC = 300, 2_000_000, 20_000_000
 
 # The group and the timeout that `running` shows for each size, at the age of 3s.
 SHOWN = {
+    None: ["no group (size unknown)", "none"],
     CONFIG: ["inputs under 100 kB", "2s", "<- overdue"],
     DOC: ["inputs of 1 MB to 10 MB", "1m"],
     FAR_DOC: ["inputs of 10 MB to 100 MB", "none"],
@@ -40,6 +41,8 @@ CASES = [
     ("./ocr --config=$PWD/ocr.conf doc", f"{OPEN_LAST}; cd work", DOC),
     ("sleep .2; cp doc work/doc; ./ocr --config=ocr.conf work/doc", OPEN_LAST, DOC),
     ("./ocr doc out", OPEN_OTHERS, DOC),
+    ("./ocr doc ocr.conf", OPEN_LAST, DOC),
+    (": > empty; ./ocr empty", OPEN_LAST, None),
 ]
 started = []
 
