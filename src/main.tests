@@ -686,3 +686,26 @@ test "a list that can't be used is refused by name, wherever it comes" with scen
     expect run_command("{command} --killed {lists}") == refusal("{bad}: {reason}")
   })
 }
+
+type ListNumber = Int where 0 <= it <= 3
+
+test "however the kills are split among lists, the answer is that for one list of them all" (
+  runs: List<Run>,
+  placed: List<(Row, ListNumber)>,
+) with scenarios {
+  log = "{header}\n" + List.filled_by(runs.size, number => runs[number].lines(number)).join("")
+  files = [("/proc/sys/kernel/random/boot_id", "c\n".bytes), ("log", log.bytes)]
+
+  scenarios.run(main, autostart: false, files: files, () => {
+    write_file("all", "pid,time\n" + placed.map(((row, _)) => row.line()).join(""))
+    var options = ""
+    for number, rows in placed.group_by(((_, number)) => number) {
+      write_file("list{number}", "pid,time\n" + rows.map(((row, _)) => row.line()).join(""))
+      options.add(" --killed list{number}")
+    }
+
+    for command in ["report log", "chance log ocr --age 1m --within 4m", "running log"] {
+      expect run_command("{command}{options}") == run_command("{command} --killed all")
+    }
+  })
+}
