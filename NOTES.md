@@ -5,7 +5,7 @@
 
 ## What must always hold
 1. A converter that's still running never counts as completed.
-2. A converter that's listed as killed never counts as completed, even where its row fits others too.
+2. A converter that's in any list of kills that I give never counts as completed, even where its row fits others too.
 3. A survival curve never rises.
 4. A converter counts only at the ages at which it was watched, so never before it was first seen.
 5. No timeout is recommended beyond the ages that the evidence covers.
@@ -15,7 +15,7 @@
 9. Listing a converter as killed never raises a chance of completing.
 10. No timeout is recommended at an age that no converter was seen to outlive.
 11. A kill never applies to several converters without a warning.
-12. A converter is overdue just when it's older than the timeout that `report` recommends for its own group, given the same log, list, limits and floor.
+12. A converter is overdue just when it's older than the timeout that `report` recommends for its own group, given the same log, lists, limits and floor.
 13. `--overdue` names only overdue converters and their workers, each once, and never a process that merely has a logged converter's id.
 14. `running` signals no process and changes no file.
 15. No timeout shorter than the floor (`--at-least`) is recommended, and no converter younger than the floor is overdue.
@@ -37,7 +37,7 @@
 - A completion is dated to the sample that found the converter gone, so it's up to one interval late, or more if that sample was late too. Samples run late when thousands of short-lived converters run at once. A sample has one instant, for those that it finds alive and those that it finds ended.
 - `chance` answers even about less time than one interval, since the log doesn't record the interval.
 - A sample isn't used if a signal to stop comes before it's finished, since a shutdown ends the converters too.
-- The intake system has to supply the list of kills. A converter that's caught as a zombie after dying of a signal counts as killed, even if it isn't listed. Any other that's found gone and isn't listed counts as completed.
+- The intake system has to supply a list of its kills. A converter that's caught as a zombie after dying of a signal counts as killed, even if it isn't listed. Any other that's found gone and isn't listed counts as completed.
 - A killed converter counts as watched, and its processor time counts, up to the sample that found it gone or dead, just as if it had completed. It doesn't complete there. The estimate assumes that it would have gone on like the others of its age.
 - A converter that no sample found gone or dead counts only up to the last sample that found it alive, even if it's listed. So does one that died of a signal, if an older log doesn't say when it was found.
 - By default, a timeout may lose the completions of 1% of documents, and up to 5% may be called stuck, even where they were killed at a short limit.
@@ -46,12 +46,12 @@
 - A timeout that no converter of the group was seen alive beyond keeps its row in the table, but counts as not known to keep within the allowed loss. Any sighting at a greater age will do, even a single one or one beyond a gap.
 - The floor takes a shorter timeout's place even if it saves a smaller share than it loses, or too few converters were watched at twice its age to call any stuck. It stops only converters that the shorter one would have stopped, so it can't lose more.
 - A recommended floor has its row even among the ages before the first completion, which otherwise share one. A floor that isn't recommended gets no row of its own.
-- A listed kill applies to any converter that had its process id within five minutes of that time. Kills that fit no converter get a warning, before the one about kills that fit several. Both count rows, so a repeated row counts again, and a converter with several records is one converter. A list that can't be read, or has no header, is refused.
+- A listed kill applies to any converter that had its process id within five minutes of that time. Kills that fit no converter get a warning, before the one about kills that fit several. Each comes once, and counts the rows of all the lists, so a repeated row or list counts again. A converter with several records is one converter. If a list can't be read, or has no header, the command fails and names the first such list.
 - If two samples are more than two intervals and two seconds apart, the time between them wasn't watched, and a converter that vanished in it counts as left running.
 - If gaps split a group's evidence, the report shows the curve with the most completions. `chance` can use any of them.
 - A crash loses what was seen since the last save. A damaged line of the log is skipped with a warning, and a log that covers the same ages of a converter twice is refused.
 - One observer writes to a log at a time. It stops with an error if the log is moved or can't be written.
-- `running` looks at the processes once, after it has read the log and the list and worked out the timeouts. A converter's workers are its descendants at that moment, even one that the log has as a converter. Its processor time is what it and they show then, and not what the log says.
+- `running` looks at the processes once, after it has read the log and the lists and worked out the timeouts. A converter's workers are its descendants at that moment, even one that the log has as a converter. Its processor time is what it and they show then, and not what the log says.
 - If a process that isn't in the log fits two of the log's programs, as a script and its interpreter, `running` takes it for the script.
 - `running` goes by a converter's exact age, which its table rounds down. So one that's shown as 2s old can be overdue at 2s.
 - If the log has no converters, `running` still refuses any program that's named, and `--overdue` prints nothing.

@@ -34,7 +34,7 @@ Each command has `--help`. Part of a report on a simulated firm's converters:
     It saves 76.1% of the processor time up to age 2h, or 149.5s a document.
     Another 2.2% are still running at 2h. If they would have completed, they're lost too.
 
-**If anything kills converters, list them.** From outside, a kill nearly always looks like a completion. Pass `--killed FILE` to `report`, `chance` and `running`, with a CSV like this. It has to have columns called exactly `pid` and `time`, or it's refused. They can come in any order, and others are ignored.
+**If anything kills converters, list them.** From outside, a kill nearly always looks like a completion. Pass `--killed FILE` to `report`, `chance` and `running`, with a CSV like this. It has to have columns called exactly `pid` and `time`, or it's refused. They can come in any order, and others are ignored. Repeat `--killed` for any number of lists, each with its own header. They count as one list with all their rows.
 
     pid,time
     4711,2027-01-08T09:30:00+01:00
@@ -84,7 +84,7 @@ echo "$overdue" | while read -r converter workers; do
 done
 ```
 
-Save it as kill-overdue.sh, and run `sh kill-overdue.sh demo.log killed.csv`, followed by any programs and options, such as `--at-least 90s`. If your list has other columns, or another order, change the header and the row to match. Its limits are these:
+Save it as kill-overdue.sh, and run `sh kill-overdue.sh demo.log killed.csv`, followed by any programs and options, such as `--at-least 90s`. A list that you add with `--killed` counts along with the script's own, and gets no rows. If your list has other columns, or another order, change the header and the row to match. Its limits are these:
 - **An orphaned worker can look like a converter,** and be killed as one. `running` looks just once, so this can happen even if the observer knew it as a worker. An orphan, or a worker that starts after the listing, isn't on its converter's line, and runs on.
 - **A converter can end between the listing and the kill.** It then counts as killed, though it completed. If its id has already gone to another process, that one is killed instead, so never act on an old listing.
 - A kill of a converter that the observer never saw gets the warning that no converter fits it. So can one that's made over five minutes after the observer stopped.
@@ -124,8 +124,9 @@ The floor comes last, and replaces that timeout if it's longer. It stops only co
 **From the log to the groups**
 - Each record that's read goes to the converter with its boot and its process, and to no other. A converter counts between each record's readings, at no age twice, and at none before its first reading. Reading the log's lines is only tested.
 - If a converter's last record says when it was found gone or dead, it also counts from its last sample alive until then, with that processor time. It counts at no other age.
-- A converter completes only if its last record says that it exited. It never completes if its process id is listed as killed, either with no time or with one between its start and its last sample, whatever other converters the row fits. Reading the list, the five minutes' leeway, and that a kill applies to no other converter are only tested.
-- If a row of the list fits more than one converter in the log, a warning is written before the list is applied to the groups. The warning's wording and its count are only tested, and so is which converters a row fits.
+- A converter completes only if its last record says that it exited. It never completes if its process id is listed as killed, either with no time or with one between its start and its last sample, whatever other converters the row fits. Reading a list's lines, the five minutes' leeway, and that a kill applies to no other converter are only tested.
+- When the lists of kills are loaded, each one is read, and every row that's read from any of them is kept.
+- If a row of the lists fits more than one converter in the log, a warning is written before they're applied to the groups. The warning's wording and its count are only tested, and so is which converters a row fits.
 - Each converter is in just one group, by the program and the input size of its first record. A group has all that was watched of its converters and nothing else, and its oldest age is the greatest at which one of them was seen alive. The boundaries between sizes are only tested.
 - In any log, listing more kills changes no group's count of the watched at any age, never raises a chance of completing, and never turns an unknown one into a number. It changes no converter's processor time.
 
@@ -147,12 +148,12 @@ The floor comes last, and replaces that timeout if it's longer. It stops only co
 - An overdue converter is older than the floor, and its group's curve has 20 completions. At its age, or at the curve's end if it's older, the share still running is at most `--max-loss` and `--max-stuck` together.
 - Each converter that's found was alive when `running` looked. If the log has its boot, id and start, it keeps its logged program and size. Otherwise its command was recognized, and it has no group unless an input was found for it.
 - `--overdue` takes just the overdue ones among those, each with its workers. Each worker was alive and descends from its converter, and no process is named twice. That no converter or worker is missed, and the order of the converters, are only tested.
-- `running` signals no process and changes no file, and looks at the processes only after reading the log and the list. If it can't read a process, it asks the kernel whether that exists, which sends nothing.
+- `running` signals no process and changes no file, and looks at the processes only after reading the log and the lists. If it can't read a process, it asks the kernel whether that exists, which sends nothing.
 - That its chances are written just as `chance` writes them is only tested.
 
 **Where the proofs stop**
 - They take each converter's program and input size as given. Recognizing it and finding its document are only tested. If the wrong file is taken for its document, it goes in the wrong group, and can be overdue by that group's timeout.
-- That `report`, `chance` and `running` pass on the right list, group, limits and floor, and print the answers that they get, is only tested.
+- That `report`, `chance` and `running` pass on the right lists, group, limits and floor, and print the answers that they get, is only tested.
 
 ## What's only tested
 Everything else is, including reading /proc, recognizing converters and their inputs, the log's format, processor time, and the printed text. The tests compare the estimates with slow models, a published curve, and three simulations whose true lifetimes are known. In one, only hung converters are killed. In the other two, kills and completions fall at the same ages, and in one of those the observer stalls or crashes every few samples. In all three, a kill says nothing about when a converter of that age would have completed, as the estimate assumes. The tests also stop the observer by signals, kills and power cuts, end converters in the middle of a sample, and run it against real processes. They run `running`, and the script above, against real processes too.

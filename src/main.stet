@@ -7,7 +7,7 @@ import system
 import unix
 import ./curves { Chance, certain }
 import ./groups { Group, History, size_class }
-import ./kills { Kills }
+import ./kills { Kill, Kills }
 import ./live
 import ./log_file { LogError }
 import ./processes
@@ -34,7 +34,7 @@ data WatchOptions {
 WatchOptions is cli.Cli { interval as "--every TIME", length as "--for TIME" }
 
 data ReportOptions {
-  killed: cli.File?,         // a CSV of killed converters, with the columns pid and time
+  killed: List<cli.File>,    // a CSV of killed converters, with the columns pid and time
   within: Period = 1m,       // what counts as completing soon
   max_loss: Percent = 1.0,   // the share of documents whose completions a timeout may lose
   max_stuck: Percent = 5.0,  // the share that may be assumed never to complete
@@ -49,10 +49,10 @@ ReportOptions is cli.Cli {
 }
 
 data ChanceOptions {
-  age: Period,          // how long the converter has been running
-  size: InputSize?,     // the size of its input, such as 2.5MB (every size by default)
-  within: Period = 1m,  // what counts as completing soon
-  killed: cli.File?,    // a CSV of killed converters, with the columns pid and time
+  age: Period,             // how long the converter has been running
+  size: InputSize?,        // the size of its input, such as 2.5MB (every size by default)
+  within: Period = 1m,     // what counts as completing soon
+  killed: List<cli.File>,  // a CSV of killed converters, with the columns pid and time
 }
 
 ChanceOptions is cli.Cli { size as "--size SIZE", killed as "--killed FILE" }
@@ -103,10 +103,35 @@ fn explain(log: cli.File, problem: LogError) -> Stop {
   }
 }
 
-fn load_kills(file: cli.File?) -> Kills {
-  named = file else return Kills.of([])
-  text = io.read_text(named.path())
-  Kills.of(kills.parse(text) catch e { fail Stop { message: "{named.text()}: {e}" } })
+fn read_list(file: cli.File) -> List<Kill> {
+  text = io.read_text(file.path())
+  kills.parse(text) catch e { fail Stop { message: "{file.text()}: {e}" } }
+}
+
+fn load_kills(files: [cli.File]) -> Kills {
+  // Every list is read, and no row of any is lost.
+  claim if succeeds {
+    every file in files {
+      any read_list(named) returned rows {
+        named.text() == file.text() and every kill in rows {
+          result.by_pid.get(kill.pid) is some(listed) and listed.has(kill)
+        }
+      }
+    }
+  }
+
+  var all = List<Kill>()
+  for at, file in files {
+    invariant every done in files[..at] {
+      any read_list(named) returned rows {
+        named.text() == done.text() and every kill in rows { all.has(kill) }
+      }
+    }
+
+    all.append(read_list(file))
+  }
+
+  Kills.of(all)
 }
 
 // A kill never applies to several converters without a warning, in any command.
@@ -128,9 +153,9 @@ fn load_history(log: cli.File) -> History {
   }
 }
 
-// The list is read after the log, so that it has the kill of any converter that the log says has
-// gone.
-fn load_groups(history: History, killed: cli.File?) -> List<Group> {
+// The lists are read after the log, so that they have the kill of any converter that the log says
+// has gone.
+fn load_groups(history: History, killed: [cli.File]) -> List<Group> {
   listed = load_kills(killed)
 
   misfits = history.count_misfits(listed)
@@ -185,7 +210,7 @@ fn print_running(log: cli.File, named: [Text], options: ReportOptions, only_over
   claim never uses programs
   claim never uses files except [files.read]
 
-  // The processes are looked at after the log and the list have been read.
+  // The processes are looked at after the log and the lists have been read.
   claim before processes.take_snapshot(_) { load_history returned _ and load_kills returned _ }
 
   history = load_history(log)
