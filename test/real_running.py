@@ -203,6 +203,31 @@ def check_script():
     assert "2 converters: 0 completed, 2 killed, 0 left running." in report, report
 
 
+def read(path):
+    with open(path) as file:
+        return file.read()
+
+
+def check_help_and_lists():
+    lists = {"own.csv": "pid,time\n20000001,\n", "intake.csv": "time,pid\n,20000002\n"}
+    for path, rows in lists.items():
+        with open(path, "w") as kills:
+            kills.write(rows)
+    pid = convert("medium.pdf")
+    time.sleep(2.1)
+
+    for option in ["--help", "-h"]:
+        kill_overdue("own.csv", option)
+        assert is_alive(pid) and read("own.csv") == lists["own.csv"], read("own.csv")
+
+    command = ["sh", "kill-overdue.sh", "demo.log", "own.csv", "--killed", "intake.csv"]
+    result = subprocess.run(command, check=True, capture_output=True, text=True)
+    assert result.stderr == "too-long: no converter in the log fits 2 listed kills\n", result
+    assert started[0].wait(60) == -signal.SIGKILL
+    assert re.fullmatch(f"{lists['own.csv']}{pid},[-0-9T:]+Z\n", read("own.csv")), read("own.csv")
+    assert read("intake.csv") == lists["intake.csv"]
+
+
 def check_floor():
     """390 completed at 1.5s, and ten were killed at 30s."""
     records = [record(10_000_000 + number, CONV, 2_000_000, exits=True) for number in range(400)]
@@ -244,7 +269,9 @@ for name in [CONV, HELPER]:
 write_document("medium.pdf", 2_000_000)
 write_document("large.pdf", 50_000_000)
 
-for check in [check_groups, check_workers, check_logged, check_script, check_floor]:
+for check in [
+    check_groups, check_workers, check_logged, check_script, check_help_and_lists, check_floor,
+]:
     write_log()
     try:
         check()
