@@ -1,6 +1,7 @@
 #!/usr/bin/env python3
 """Shows real processes with the built program, and kills the overdue as README.md says."""
 
+import itertools
 import json
 import os
 import re
@@ -228,6 +229,34 @@ def check_help_and_lists():
     assert read("intake.csv") == lists["intake.csv"]
 
 
+def check_any_arguments():
+    """Whatever follows the list, the script kills and lists just the overdue, or does nothing."""
+    family, _ = convert_with_workers(), convert("large.pdf")
+    time.sleep(2.1)
+    nothing = ("", ["pid"])
+    overdue = (f"-KILL {' '.join(map(str, family))}\n", ["pid", str(family[0])])
+
+    # This kill only says what it was given, so the converters last for every case.
+    shell = ["sh", "-c", 'kill() { echo "$@" >> signals; }; . ./kill-overdue.sh', "kill-overdue.sh"]
+    words = [
+        "--help", "-h", "-hh", "help", "--version", "--overdue", "--", "", "1", CONV, HELPER,
+        "--killed", "--killed=any.csv", "--within=1s",
+    ]
+    harmless = {"--overdue", CONV, "--killed=any.csv", "--within=1s"}
+    for options in [*itertools.product(words, repeat=1), *itertools.product(words, repeat=2)]:
+        for path, text in [("signals", ""), ("any.csv", "pid,time\n")]:
+            with open(path, "w") as file:
+                file.write(text)
+        subprocess.run([*shell, "demo.log", "any.csv", *options], capture_output=True)
+        done = (read("signals"), [row.split(",")[0] for row in read("any.csv").splitlines()])
+        if {"--help", "-h", "-hh"} & set(options):
+            assert done == nothing, (options, done)
+        elif harmless >= set(options):
+            assert done == overdue, (options, done)
+        else:
+            assert done in [nothing, overdue], (options, done)
+
+
 def check_floor():
     """390 completed at 1.5s, and ten were killed at 30s."""
     records = [record(10_000_000 + number, CONV, 2_000_000, exits=True) for number in range(400)]
@@ -270,7 +299,8 @@ write_document("medium.pdf", 2_000_000)
 write_document("large.pdf", 50_000_000)
 
 for check in [
-    check_groups, check_workers, check_logged, check_script, check_help_and_lists, check_floor,
+    check_groups, check_workers, check_logged, check_script, check_help_and_lists,
+    check_any_arguments, check_floor,
 ]:
     write_log()
     try:
