@@ -20,6 +20,7 @@
 14. `running` signals no process and changes no file.
 15. No timeout shorter than the floor (`--at-least`) is recommended, and no converter younger than the floor is overdue.
 16. For a converter that stays in its folder, every path to the same document gives the same group.
+17. README.md's kill script signals only overdue converters and their workers, and lists only those converters.
 
 ## Other rules
 - A program is named by its file name. A process matches if it runs that file, directly, by its `#!` line, or as the script of sh, bash, dash, python, perl, ruby, php, node or java. A jar counts if it follows `-jar` or is the whole class path. The common options of those interpreters are known, and any other is taken to be one word long.

@@ -67,6 +67,9 @@ A converter is overdue if it's older than the timeout that `report` recommends f
 ```sh
 #!/bin/sh
 set -eu
+for word; do
+  case $word in -h | --help) echo "usage: $0 LOG LIST [running's programs and options]"; exit ;; esac
+done
 log=$1 list=$2
 shift 2
 
@@ -76,7 +79,10 @@ shift 2
 [ -z "$(tail -c 1 "$list")" ] || echo >> "$list"
 
 overdue=$(out/too-long running "$log" --killed "$list" --overdue "$@")
-[ -n "$overdue" ] || exit 0
+case $overdue in
+  "") exit 0 ;;
+  *[!0-9[:space:]]*) echo "not process ids: $overdue" >&2; exit 1 ;;
+esac
 now=$(date -u +%Y-%m-%dT%H:%M:%SZ)
 echo "$overdue" | while read -r converter workers; do
   echo "$converter,$now" >> "$list"  # First, so that no report takes the kill for a completion.
