@@ -709,3 +709,60 @@ test "however the kills are split among lists, the answer is that for one list o
     }
   })
 }
+
+// Twenty complete at 40s, and sixty are killed at 10m.
+fn with_mostly_kills(scene: fn()) {
+  records = lives(100, [(20, 39.0)], "ocr") + lives(200, [(60, 599.0)], "ocr")
+  with_records(records, List.filled_by(60, index => 200 + index), scene)
+}
+
+const lax_report = "report log --killed killed --max-loss 30 --max-stuck 80"
+
+test "a recommended timeout has its row, even long before the first completion" with scenarios {
+  with_mostly_kills(() => {
+    expect run_command(lax_report).stdout == """
+      ocr, inputs of 1 MB to 10 MB
+      80 converters: 20 completed, 60 killed, 0 left running.
+      The evidence covers ages 500ms to 10m. Shares are of the converters that reach 500ms.
+
+                      Still                        Completes  Completions   Processor
+      Age  Watched  running                        within 1m         lost  time saved
+       1s       80     100%  ####################      25.0%        25.0%       99.9%  <- give up
+      30s       80     100%  ####################      25.0%        25.0%       93.6%
+       1m       60    75.0%  ###############              0%           0%       88.2%
+       2m       60    75.0%  ###############              0%           0%       78.4%
+       5m       60    75.0%  ###############              0%           0%       48.9%
+      10m       60    75.0%  ###############                                           <- evidence ends
+
+      Give up after 1s. That loses the completions of 25.0% of documents.
+      It saves 99.9% of the processor time up to age 10m, or 458.0s a document.
+      Another 75.0% are still running at 10m. If they would have completed, they're lost too.
+
+      """
+  })
+}
+
+test "a timeout that the floor replaced gains no row" with scenarios {
+  with_mostly_kills(() => {
+    expect run_command("{lax_report} --at-least 7s").stdout == """
+      ocr, inputs of 1 MB to 10 MB
+      80 converters: 20 completed, 60 killed, 0 left running.
+      The evidence covers ages 500ms to 10m. Shares are of the converters that reach 500ms.
+
+                      Still                        Completes  Completions   Processor
+      Age  Watched  running                        within 1m         lost  time saved
+       7s       80     100%  ####################      25.0%        25.0%       98.6%  <- give up
+      30s       80     100%  ####################      25.0%        25.0%       93.6%
+       1m       60    75.0%  ###############              0%           0%       88.2%
+       2m       60    75.0%  ###############              0%           0%       78.4%
+       5m       60    75.0%  ###############              0%           0%       48.9%
+      10m       60    75.0%  ###############                                           <- evidence ends
+
+      Give up after 7s. That loses the completions of 25.0% of documents.
+      It saves 98.6% of the processor time up to age 10m, or 452.0s a document.
+      Another 75.0% are still running at 10m. If they would have completed, they're lost too.
+      Without --at-least it would be 1s.
+
+      """
+  })
+}
