@@ -46,6 +46,12 @@ fn coverage(evidence: Evidence, curve: Curve) -> Text {
 fn bar(running: Chance) -> Text { "#".repeat((running * bar_width).ceil_div(certain)) }
 
 fn shown_comparisons(analysis: Analysis) -> List<Comparison> {
+  // A recommended timeout has just one row, with its own figures.
+  claim if analysis.advice is :give_up(chosen) {
+    result.count(row => row.timeout == chosen.timeout) == 1
+      and any row in result { identical(row, chosen) }
+  }
+
   // One row is enough for the ages before the first completion.
   first = analysis.comparisons.find_last_where(comparison => comparison.stopped == certain) else 0
   var shown = copy analysis.comparisons[first..]

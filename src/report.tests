@@ -107,3 +107,29 @@ test "a floor changes a report only where its timeout was shorter" (
     expect after == before
   }
 }
+
+type Tenths = Int where 0 <= it <= 10
+
+test "the table marks just the recommended timeout, in order of age, and adds no other row" (
+  samples: List<Sample>,
+  seconds: Seconds,
+  max_loss: Tenths,
+  floor: Seconds,
+) {
+  stretches =
+    completed(20, (seconds + 1) * 1s) + left_running(20, 5m) + evidence_of(samples).stretches
+  policy = Policy { max_loss: certain / 10 * max_loss, max_stuck: certain, floor: floor * 1s }
+  evidence = Evidence.new(stretches)
+  analysis = timeouts.analyze(evidence, oldest_in(evidence), policy) else panic("some were watched")
+
+  // A round timeout has a row unless all are still running at a longer one.
+  var ages = analysis.comparisons
+    .map(each => each.timeout)
+    .filter(age => not analysis.comparisons.any(it => it.timeout > age and it.stopped == certain))
+  advised = if analysis.advice is :give_up(chosen) { some(chosen.timeout) } else { none }
+  if advised is some(age) { ages.push_unique(age) }
+
+  rows = ages.sorted().map(age => "{duration(age)}{if advised == age { "*" } else { "" }}")
+  expect ages_in(report_on(stretches, policy))
+    == (rows + [duration(analysis.curve.end())]).join(" ")
+}
