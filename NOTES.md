@@ -46,7 +46,7 @@
 - A curve that falls to 0% at the very age at which others were first seen goes on at 0%, so those others have no weight.
 - A timeout that no converter of the group was seen alive beyond keeps its row in the table, but counts as not known to keep within the allowed loss. Any sighting at a greater age will do, even a single one or one beyond a gap.
 - The floor takes a shorter timeout's place even if it saves a smaller share than it loses, or too few converters were watched at twice its age to call any stuck. It stops only converters that the shorter one would have stopped, so it can't lose more.
-- A recommended floor has its row even among the ages before the first completion, which otherwise share one. A floor that isn't recommended gets no row of its own.
+- A recommended timeout, round or the floor, has its row even among the ages before the first completion, which otherwise share one. A floor that isn't recommended gains no row, and nor does a timeout that the floor replaced.
 - A listed kill applies to any converter that had its process id within five minutes of that time. Kills that fit no converter get a warning, before the one about kills that fit several. Each comes once, and counts the rows of all the lists, so a repeated row or list counts again. A converter with several records is one converter. If a list can't be read, or has no header, the command fails and names the first such list.
 - If two samples are more than two intervals and two seconds apart, the time between them wasn't watched, and a converter that vanished in it counts as left running.
 - If gaps split a group's evidence, the report shows the curve with the most completions. `chance` can use any of them.

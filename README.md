@@ -145,7 +145,8 @@ The floor comes last, and replaces that timeout if it's longer. It stops only co
 **Timeouts**
 - Every round timeout inside the curve is compared. Given 20 completions, the shortest one that meets the rules in "How it chooses" is recommended, unless it's below the floor. If none meets them, or there are fewer completions, none is recommended, and the reason is the true one. The share of processor time that a timeout saves is only tested.
 - Those rules are proved of the rounded curve. So a timeout that loses exactly `--max-loss`, such as 3 documents in 300, can be passed over.
-- No timeout shorter than the floor is recommended. One that would have been is replaced by exactly the floor if the evidence reaches past that, and otherwise by none. The floor's loss is the curve's own at that age, and no more than that of the timeout it replaces. Its row in the table is only tested.
+- No timeout shorter than the floor is recommended. One that would have been is replaced by exactly the floor if the evidence reaches past that, and otherwise by none. The floor's loss is the curve's own at that age, and no more than that of the timeout it replaces.
+- A recommended timeout, even the floor, has just one row among those chosen for the table, with its own figures. The rows' order, the mark and the printed cells are only tested.
 - If a timeout is recommended, even the floor, a converter was watched at that age and just beyond it, and it's below the group's oldest age. The curve falls by no more than `--max-loss` after it, and stands no higher there than `--max-loss` and `--max-stuck` together. These are facts about the estimate, and not promises about future documents.
 - If a recommended timeout is said to lose nothing, no converter was seen to complete between it and the curve's end, and the curve ends above 0%.
 

@@ -55,9 +55,9 @@ fn shown_comparisons(analysis: Analysis) -> List<Comparison> {
   // One row is enough for the ages before the first completion.
   first = analysis.comparisons.find_last_where(comparison => comparison.stopped == certain) else 0
   var shown = copy analysis.comparisons[first..]
-  if analysis.too_short is not none and analysis.advice is :give_up(floor) {
-    shown.retain(comparison => comparison.timeout != floor.timeout)
-    shown.insert(shown.partition_point(comparison => comparison.timeout < floor.timeout), floor)
+  if analysis.advice is :give_up(chosen) {
+    shown.retain(comparison => comparison.timeout != chosen.timeout)
+    shown.insert(shown.partition_point(comparison => comparison.timeout < chosen.timeout), chosen)
   }
 
   shown
