@@ -1,7 +1,7 @@
 # Notes
 
 ## Open questions
-- **What should a group get if the evidence doesn't reach past the floor?** The ticket asks for the floor in place of any shorter timeout, but rules 5, 6 and 10 forbid one that lies beyond the curve, where the curve is at 0%, or at an age that no converter was seen to outlive. Rule 15 forbids the shorter one. So the group gets no timeout, and none of its converters is overdue, however old. `report` says why, and what the timeout would be without `--at-least`.
+- **Should the observer look again for a document that's opened late?** A converter keeps the size that it had at its first sample. If its shell has just copied the document, and that sample comes before it opens it, it's logged by its other files, and `running` follows the log. Looking again would mend that only for converters that live long enough, which would leave the quick ones in the wrong group. So it doesn't, and README.md says how to avoid the case.
 
 ## What must always hold
 1. A converter that's still running never counts as completed.
@@ -46,6 +46,7 @@
 - A curve that falls to 0% at the very age at which others were first seen goes on at 0%, so those others have no weight.
 - A timeout that no converter of the group was seen alive beyond keeps its row in the table, but counts as not known to keep within the allowed loss. Any sighting at a greater age will do, even a single one or one beyond a gap.
 - The floor takes a shorter timeout's place even if it saves a smaller share than it loses, or too few converters were watched at twice its age to call any stuck. It stops only converters that the shorter one would have stopped, so it can't lose more.
+- A group whose evidence doesn't reach past the floor gets no timeout, since rules 5, 6 and 10 forbid the floor, and rule 15 the shorter one.
 - A recommended timeout, round or the floor, has its row even among the ages before the first completion, which otherwise share one. A floor that isn't recommended gains no row, and nor does a timeout that the floor replaced.
 - A listed kill applies to any converter that had its process id within five minutes of that time. Kills that fit no converter get a warning, before the one about kills that fit several. Each comes once, and counts the rows of all the lists, so a repeated row or list counts again. A converter with several records is one converter. If a list can't be read, or has no header, the command fails and names the first such list.
 - If two samples are more than two intervals and two seconds apart, the time between them wasn't watched, and a converter that vanished in it counts as left running.

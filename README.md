@@ -163,7 +163,7 @@ The floor comes last, and replaces that timeout if it's longer. It stops only co
 - That `report`, `chance` and `running` pass on the right lists, group, limits and floor, and print the answers that they get, is only tested.
 
 ## What's only tested
-Everything else is, including reading /proc, recognizing converters and their inputs, the log's format, processor time, and the printed text. The tests compare the estimates with slow models, a published curve, and three simulations whose true lifetimes are known. In one, only hung converters are killed. In the other two, kills and completions fall at the same ages, and in one of those the observer stalls or crashes every few samples. In all three, a kill says nothing about when a converter of that age would have completed, as the estimate assumes. The tests also stop the observer by signals, kills and power cuts, end converters in the middle of a sample, and run it against real processes. They run `running`, and the script above, against real processes too.
+Everything else is, including reading /proc, recognizing converters and their inputs, the log's format, processor time, and the printed text. The tests compare the estimates with slow models, a published curve, and three simulations whose true lifetimes are known. In one, only hung converters are killed. In the other two, kills and completions fall at the same ages, and in one of those the observer stalls or crashes every few samples. In all three, a kill says nothing about when a converter of that age would have completed, as the estimate assumes. The tests also stop the observer by signals, kills and power cuts, end converters in the middle of a sample, and run it against real processes. They run `running`, and the script above, against real processes too, and compare the file that's found for each of hundreds of drawn paths with the one that Linux finds.
 
 The order of a record's readings is checked at run time, whenever one is made or read.
 
