@@ -18,7 +18,10 @@ const max_links = 40
 type Route = List<Text>
 
 // These lead straight to what a process has open, even if it's in a container or has been removed.
-fn is_kernel_link(route: Route) -> Bool { route is [_, "cwd" | "root" | "exe"] | [_, "fd", _] }
+fn is_kernel_link(route: Route) -> Bool {
+  from_thread = if route is [_, "task", ..] { route[2..] } else { route[..] }
+  from_thread is [_, "cwd" | "root" | "exe"] | [_, "fd", _]
+}
 
 fn root_of(pid: Pid) -> Route { ["{pid}", "root"] }
 

@@ -27,6 +27,7 @@ echo
 read -t 120
 """
 
+ODD_NAME = r"$'M\xfcller\n'"  # Bash spells out a newline, and a byte that isn't UTF-8.
 OPEN_LAST = 'exec 3< "${@: -1}"'
 OPEN_OTHERS = "exec 3< fonts.dat; sleep 1; exec 4<> out; cat fonts.dat >&4"
 
@@ -41,6 +42,8 @@ CASES = [
     ("./ocr --config=$PWD/ocr.conf doc", f"{OPEN_LAST}; cd work", DOC),
     ("sleep .2; cp doc work/doc; ./ocr --config=ocr.conf work/doc", OPEN_LAST, DOC),
     ("./ocr doc out", OPEN_OTHERS, DOC),
+    (f"mv doc {ODD_NAME}; ./ocr {ODD_NAME}", f"{OPEN_LAST}; cd work", DOC),
+    (f"mv far {ODD_NAME}; cd {ODD_NAME}/in; ../../ocr ../doc", "", FAR_DOC),
     ("./ocr doc ocr.conf", OPEN_LAST, DOC),
     (": > empty; ./ocr empty", OPEN_LAST, None),
 ]

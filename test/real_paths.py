@@ -61,6 +61,7 @@ def check():
         (TOP, f"//dev/fd/{FILE_FD}"), (TOP, f"/proc/{os.getpid()}/fd/{FILE_FD}"),
         (TOP, "../" * 50 + f"proc/self/fd/{FILE_FD}"), (TOP, f"/dev/fd/../fd/{FILE_FD}"),
         ("/", f"proc/self/fd/{FILE_FD}"), ("/proc", f"self/fd/{FILE_FD}"), ("/", f"..{TOP}/doc"),
+        (TOP, f"/proc/{os.getpid()}/task/{os.getpid()}/fd/{FILE_FD}"),
     ]
     expected = [(folder, path, *convert(folder, path)) for folder, path in drawn + odd]
     assert sum(size is not None for *_, size in expected) > COUNT / 10, "too few lead to a file"
