@@ -110,9 +110,9 @@ The floor comes last, and replaces that timeout if it's longer. It stops only co
   - A wrapper whose worker was killed. List the wrapper's process id, and not the worker's.
   - A launcher that leaves its work running. Watch the program that does the work instead.
   - A converter that a shutdown ends before the observer. Stop the observer first.
-- **A document that isn't open can be missed.** The converter then goes by another file among its arguments, such as its settings, and can be overdue by that group's timeout. It keeps the size that it had when the observer first saw it, so opening the document later doesn't help. Unless the converter itself has the document open only for reading, under the name that its argument ends in, it's missed in two cases:
-  - The converter has changed its folder. To avoid that, give it the document's absolute path.
-  - The document was written after the process started, as in `bash -c 'cp doc work/doc; ocr work/doc'`. To avoid that, start the converter in a process of its own, as below.
+- **A document that isn't open can be missed.** The converter then goes by another file among its arguments, such as its settings, and can be overdue by that group's timeout. It keeps the size that it had when the observer first saw it, so opening the document later doesn't help. A document that has been renamed or removed by then is missed, even if it's open. So are these, unless the converter itself has the document open only for reading, under the name that its argument ends in:
+  - A document with a relative path, if the converter has changed its folder. To avoid that, give it the absolute path.
+  - A document that was written after the process started, as in `bash -c 'cp doc work/doc; ocr work/doc'`. To avoid that, start the converter in a process of its own, as below.
 - **A wait in the converter's own process counts as its age,** even against `--at-least`. Bash runs its last command in its own process, and `exec` does so in any shell. So in `bash -c 'flock lock true; ocr doc'`, `ocr` is as old as the shell. To avoid that, start it in a process of its own after the wait: leave out `exec`, and end with `ocr doc; exit`.
 - **A worker that was orphaned before the observer started looks like a converter.** Start the observer before the intake system, and leave it running.
 - **Where the intake system kills at a short limit, slow documents can be called stuck.** If 4% need 90s and are killed at 60s, it may recommend 20s. `--max-stuck 0` prevents that.
