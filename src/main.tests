@@ -1,40 +1,19 @@
 // These tests run the real main on a simulated machine.
 
 import server/scenarios { CommandResult, run_command, write_file }
-import ./records { Batch, Ending, ProcessKey, Reading, Record, header }
-
-// Returns the log's line for a converter that started at noon, and was watched from age 1s.
-fn line(pid: Int, last_alive: Duration, exits: Bool) -> Text {
-  last = Reading { age: last_alive, processor: last_alive }
-  record = Record {
-    process: ProcessKey { pid, start_ticks: 0 },
-    started: Moment.from_seconds(1_799_409_600),
-    program: "ocr",
-    input_bytes: 2_000_000,
-    readings: [Reading { age: 1s, processor: 1s }, last],
-    ending: if exits { :exited(Reading { ..last, age: last_alive + 1s }) } else { :running },
-  }
-
-  Batch { boot: "boot", records: [record] }.line()
-}
+import ./machine { ask_chance, refusal, with_machine, write_kills, write_log }
+import ./records { Ending, ProcessKey, Reading, Record, header }
+import ./sample_logs { busy_at, line_of, log_of, many_vanished, nine, seen, vanished }
 
 // Ninety-five converters take 40s, and five vanish at an hour because they were killed.
-fn with_log(scene: fn()) {
-  var log = "{header}\n", killed = "pid,time\n"
-  for pid in 1..=100 {
-    log.add(line(pid, if pid <= 95 { 39s } else { 1h }, exits: true))
-  }
-
-  for pid in 96..=100 { killed.add("{pid},2027-01-08T13:00:00Z\n") }
-  scenarios.run(main, autostart: false, files: [("log", log), ("killed", killed)], scene)
-}
-
-fn refusal(message: Str) -> CommandResult {
-  CommandResult { exit_code: 1, stderr: "too-long: {message}\n" }
+fn write_hundred() {
+  write_log(List.filled_by(100, at => vanished(at + 1, 1s, if at < 95 { 39s } else { 1h })))
+  write_kills([96, 97, 98, 99, 100], nine + 1h)
 }
 
 test "the list of kills changes the advice" with scenarios {
-  with_log(() => {
+  with_machine(() => {
+    write_hundred()
     unlisted = run_command("report log").stdout
     expect unlisted.contains("100 completed, 0 killed") and unlisted.contains("No timeout")
 
@@ -46,7 +25,8 @@ test "the list of kills changes the advice" with scenarios {
 }
 
 test "the limits can be changed" with scenarios {
-  with_log(() => {
+  with_machine(() => {
+    write_hundred()
     expect run_command("report log --max-loss 5").stdout.contains("Give up after 1m.")
     expect run_command("report log --max-loss 4.9").stdout.contains("No timeout")
     expect run_command("report log --killed killed --max-stuck 4.9").stdout.contains("No timeout")
@@ -58,17 +38,45 @@ test "the limits can be changed" with scenarios {
 }
 
 test "kills that fit nothing are pointed out" with scenarios {
-  with_log(() => {
+  with_machine(() => {
+    write_hundred()
     write_file("killed", "pid,time\n96,2027-01-08T18:00:00Z\n")
     expect run_command("report log --killed killed").stderr
       == "too-long: no converter in the log fits 1 listed kill\n"
   })
 }
 
+// The other tests' logs come from today's encoder, so they wouldn't notice a change of format.
+test "a log's literal text is read, with each kind of ending" with scenarios {
+  (ending, counts, last_age) = each(
+    (`"running"`, "0 completed, 0 killed, 1 left running", "9.5s"),
+    (`"signaled"`, "0 completed, 1 killed, 0 left running", "9.5s"),
+    (`{"signaled_at":{"age":11,"processor":9.5}}`, "0 completed, 1 killed, 0 left running", "11s"),
+    (`{"exited":{"age":11,"processor":9.5}}`, "1 completed, 0 killed, 0 left running", "11s"),
+  )
+
+  line = `{"boot":"b","records":[{"process":{"pid":7,"start_ticks":1000},`
+    + `"started":"2027-01-08T09:00:00Z","program":"ocr","input_bytes":2000000,`
+    + `"readings":[{"age":0.5,"processor":0.5},{"age":9.5,"processor":9.5}],"ending":`
+    + ending
+    + "}]}"
+
+  with_machine(() => {
+    write_file("log", "too-long log 1\n{line}\n")
+    result = run_command("report log")
+    expect result.exit_code == 0 and result.stderr == ""
+    expect result.stdout.starts_with("""
+      ocr, inputs of 1 MB to 10 MB
+      1 converter: {counts}.
+      The evidence covers ages 500ms to {last_age}.
+      """)
+  })
+}
+
 test "a torn line is skipped, with a warning" with scenarios {
-  with_log(() => {
-    torn = line(1, 9s, exits: true).first_bytes(50)
-    write_file("log", "{header}\n{torn}\n{line(2, 9s, exits: false)}")
+  with_machine(() => {
+    torn = line_of([vanished(1, 1s, 9s)]).first_bytes(50)
+    write_file("log", "{header}\n{torn}\n{line_of([seen(2, [1s, 9s])])}")
     result = run_command("report log")
     expect result.stderr == "too-long: log, line 2: skipped, as it's incomplete or damaged\n"
     expect result.exit_code == 0 and result.stdout.contains("1 converter: 0 completed")
@@ -76,7 +84,8 @@ test "a torn line is skipped, with a warning" with scenarios {
 }
 
 test "files that can't be used are refused" with scenarios {
-  with_log(() => {
+  with_machine(() => {
+    write_hundred()
     expect run_command("report none") == refusal("none: no such file or folder")
     expect run_command("report log --killed none") == refusal("none: no such file or folder")
     expect run_command("report killed") == refusal("killed isn't a log that too-long wrote")
@@ -85,37 +94,36 @@ test "files that can't be used are refused" with scenarios {
     expect run_command("report log --killed killed")
       == refusal("killed: pid: must be a whole number, on line 2")
 
-    write_file("log", "{header}\n{line(1, 9s, exits: true).repeat(2)}")
+    write_file("log", "{header}\n{line_of([vanished(1, 1s, 9s)]).repeat(2)}")
     expect run_command("report log")
       == refusal("log, line 3: process 1 is repeated or out of order")
   })
 }
 
 test "a log with no converters says so" with scenarios {
-  with_log(() => {
+  with_machine(() => {
     write_file("log", "{header}\n")
     expect run_command("report log") == CommandResult { stdout: "No converters have been seen.\n" }
   })
 }
 
-fn chance(arguments: Str) -> Text {
-  run_command("chance log ocr {arguments}").stdout.replace("ocr, inputs of 1 MB to 10 MB: ", "")
-}
-
 test "gives the chance of completing soon, where there's evidence" with scenarios {
-  with_log(() => {
-    expect chance("--age 30s --size 3MB") == "95.0% within 1m (100 watched at this age)\n"
-    expect chance("--age 30s --within 9s") == "0% within 9s (100 watched at this age)\n"
-    expect chance("--age 40s") == "0% within 1m (5 watched at this age)\n"
-    expect chance("--age 59m30s") == "100% within 1m (5 watched at this age)\n"
-    expect chance("--age 59m30s --killed killed")
+  with_machine(() => {
+    write_hundred()
+    expect ask_chance("--age 30s --size 3MB") == "95.0% within 1m (100 watched at this age)\n"
+    expect ask_chance("--age 30s --within 9s") == "0% within 9s (100 watched at this age)\n"
+    expect ask_chance("--age 40s") == "0% within 1m (5 watched at this age)\n"
+    expect ask_chance("--age 59m30s") == "100% within 1m (5 watched at this age)\n"
+    expect ask_chance("--age 59m30s --killed killed")
       == "unknown, since the evidence doesn't cover ages 59m30s to 1h30s\n"
-    expect chance("--age 500ms") == "unknown, since the evidence doesn't cover ages 500ms to 1m\n"
+    expect ask_chance("--age 500ms")
+      == "unknown, since the evidence doesn't cover ages 500ms to 1m\n"
   })
 }
 
 test "there's no chance to give for a group that was never seen" with scenarios {
-  with_log(() => {
+  with_machine(() => {
+    write_hundred()
     expect run_command("chance log pdf --age 1m") == refusal("log has no runs of pdf")
     expect run_command("chance log ocr --age 1m --size 5kB")
       == refusal("log has no runs of ocr with inputs under 100 kB")
@@ -123,50 +131,30 @@ test "there's no chance to give for a group that was never seen" with scenarios 
   })
 }
 
-// Returns the JSON of a record, for a converter that kept one core busy between these ages.
-fn busy(pid: Int, alive: [F64], ending: Str) -> Text {
-  readings = alive.map(age => "\{\"age\":{age},\"processor\":{age}}").join(",")
-  `{"process":{"pid":`
-    + "{pid}"
-    + `,"start_ticks":1000},"started":"2027-01-08T09:00:00Z",`
-    + `"program":"ocr","input_bytes":2000000,"readings":[`
-    + readings
-    + `],"ending":`
-    + ending
-    + "}"
-}
-
-// The next sample, a second later, found it gone.
-fn vanished(pid: Int, first: F64, last: F64) -> Text {
-  busy(pid, [first, last], "\{\"exited\":\{\"age\":{last + 1.0},\"processor\":{last}}}")
-}
-
-fn with_records(records: [Text], killed: [Int], scene: fn()) {
-  log = "too-long log 1\n\{\"boot\":\"b\",\"records\":[{records.join(",")}]}\n"
-  list = "pid,time\n" + killed.map(pid => "{pid},2027-01-08T09:01:00Z\n").join("")
-  scenarios.run(main, autostart: false, files: [("log", log), ("killed", list)], scene)
-}
-
 test "a completion among kills isn't taken for the fate of them all" with scenarios {
   pids = List.filled_by(10, index => 100 + index)
-  with_records(pids.map(pid => vanished(pid, 0.5, 59.5)), pids[1..], () => {
-    expect chance("--age 50s --killed killed")
+  with_machine(() => {
+    write_log(pids.map(pid => vanished(pid, 500ms, 59.5s)))
+    write_kills(pids[1..])
+    expect ask_chance("--age 50s --killed killed")
       == "unknown, since the evidence doesn't cover ages 50s to 1m50s\n"
-    expect chance("--age 50500ms --within 10s --killed killed")
+    expect ask_chance("--age 50500ms --within 10s --killed killed")
       == "10.0% within 10s (10 watched at this age)\n"
   })
 }
 
 test "the curve doesn't plunge where converters are killed" with scenarios {
   records = [
-    vanished(1, 0.5, 14.5),
-    vanished(2, 0.7, 44.7),
-    vanished(3, 0.8, 44.8),
-    vanished(4, 0.9, 44.9),
-    vanished(5, 0.6, 44.6),
+    vanished(1, 500ms, 14.5s),
+    vanished(2, 700ms, 44.7s),
+    vanished(3, 800ms, 44.8s),
+    vanished(4, 900ms, 44.9s),
+    vanished(5, 600ms, 44.6s),
   ]
 
-  with_records(records, [2, 3, 4], () => {
+  with_machine(() => {
+    write_log(records)
+    write_kills([2, 3, 4])
     expect run_command("report log --within 10s --killed killed").stdout == """
       ocr, inputs of 1 MB to 10 MB
       5 converters: 2 completed, 3 killed, 0 left running.
@@ -186,35 +174,41 @@ test "the curve doesn't plunge where converters are killed" with scenarios {
 }
 
 // One of these completes at 10.2s, and two run on.
-fn three_others() -> List<Text> {
-  [vanished(2, 0.2, 9.2), busy(3, [0.5, 30.5], `"running"`), busy(4, [0.5, 30.5], `"running"`)]
+fn three_others() -> List<Record> {
+  [vanished(2, 200ms, 9.2s), seen(3, [500ms, 30.5s]), seen(4, [500ms, 30.5s])]
 }
 
 test "a listed converter that was seen alive just once is watched until it's found gone"
     with scenarios {
-  once = busy(1, [9.5], `{"exited":{"age":10.5,"processor":9.5}}`)
-  with_records([once] + three_others(), [1], () => {
-    expect chance("--age 5s --within 10s --killed killed")
+  once = seen(1, [9.5s], :exited(Reading { age: 10.5s, processor: 9.5s }))
+  with_machine(() => {
+    write_log([once] + three_others())
+    write_kills([1])
+    expect ask_chance("--age 5s --within 10s --killed killed")
       == "25.0% within 10s (3 watched at this age)\n"
   })
 }
 
 test "a kill with no sample to date it counts only while the converter was seen alive"
     with scenarios {
-  with_records([busy(1, [0.5, 9.5], each(`"running"`, `"signaled"`))] + three_others(), [1], () => {
-    expect chance("--age 5s --within 10s {each("", "--killed killed")}")
+  with_machine(() => {
+    write_log([seen(1, [500ms, 9.5s], each(Ending.running, :signaled))] + three_others())
+    write_kills([1])
+    expect ask_chance("--age 5s --within 10s {each("", "--killed killed")}")
       == "33.3% within 10s (4 watched at this age)\n"
   })
 }
 
 // Twenty complete at 40.5s, and process 7 is last seen alive at this age.
-fn twenty_and_one(last_alive: F64) -> List<Text> {
-  List.filled_by(20, index => vanished(100 + index, 0.5, 39.5)) + [vanished(7, 0.5, last_alive)]
+fn twenty_and_one(last_alive: Duration) -> List<Record> {
+  many_vanished(100, [(20, 39.5s)]) + [vanished(7, 500ms, last_alive)]
 }
 
 test "a timeout that nothing was seen to outlive keeps its row, and isn't recommended"
     with scenarios {
-  with_records(twenty_and_one(59.5), [7], () => {
+  with_machine(() => {
+    write_log(twenty_and_one(59.5s))
+    write_kills([7])
     expect run_command("report log --max-loss 5 --killed killed").stdout == """
       ocr, inputs of 1 MB to 10 MB
       21 converters: 20 completed, 1 killed, 0 left running.
@@ -233,43 +227,31 @@ test "a timeout that nothing was seen to outlive keeps its row, and isn't recomm
 }
 
 test "being seen alive at just the timeout's age isn't outliving it" with scenarios {
-  (last_alive, advice) = each((60.0, "No timeout is recommended"), (60.001, "Give up after 1m."))
-  with_records(twenty_and_one(last_alive), [7], () => {
+  (last_alive, advice) = each((60s, "No timeout is recommended"), (60001ms, "Give up after 1m."))
+  with_machine(() => {
+    write_log(twenty_and_one(last_alive))
+    write_kills([7])
     expect run_command("report log --max-loss 5 --killed killed").stdout.contains(advice)
   })
 }
 
 test "one sighting is enough to outlive a timeout, if it's in the same group" with scenarios {
   (program, advice) = each(("pdf", "No timeout is recommended"), ("ocr", "Give up after 1m."))
-  once = busy(8, [90.0], `"running"`).replace("ocr", program)
-  with_records([once] + twenty_and_one(59.5), [7], () => {
+  once = seen(8, [90s], program: program)
+  with_machine(() => {
+    write_log([once] + twenty_and_one(59.5s))
+    write_kills([7])
     ocr = copy run_command("report log --max-loss 5 --killed killed").stdout.cut_text("pdf").0
     expect ocr.contains(advice)
   })
 }
 
-const nine = Moment.from_seconds(1_799_398_800)  // 2027-01-08T09:00:00Z
-
-// Moves a record's start from 09:00 to this long after it.
-fn started_later(record: Str, delay: Duration) -> Text {
-  record
-    .replace("2027-01-08T09:00:00Z", "{nine + delay}")
-    .replace(`"start_ticks":1000`, "\"start_ticks\":{1000 + delay.ms() / 10}")
-}
-
-fn batch(boot: Str, records: [Text]) -> Text {
-  "\{\"boot\":\"{boot}\",\"records\":[{records.join(",")}]}\n"
-}
-
 // Id 9 comes round again after three minutes, and 7 after an hour. Process 8 has two records.
-fn with_reused_ids(list: Str, scene: fn(), more_lines: Str = "") {
-  log = "{header}\n"
-    + batch("b", [vanished(7, 0.5, 9.5), vanished(9, 0.5, 9.5), busy(8, [0.5, 20.5], `"running"`)])
-    + batch("b", [busy(8, [20.5, 30.5], `"running"`)])
-    + batch("b", [started_later(vanished(9, 0.5, 9.5), 3m)])
-    + batch("b", [started_later(vanished(7, 0.5, 9.5), 1h)])
-    + more_lines
-  scenarios.run(main, autostart: false, files: [("log", log), ("k.csv", list)], scene)
+fn log_with_reused_ids() -> Text {
+  log_of([vanished(7, 500ms, 9.5s), vanished(9, 500ms, 9.5s), seen(8, [500ms, 20.5s])])
+    + line_of([seen(8, [20.5s, 30.5s])])
+    + line_of([vanished(9, 500ms, 9.5s, start: 3m)])
+    + line_of([vanished(7, 500ms, 9.5s, start: 1h)])
 }
 
 test "a list with no column called time is refused" with scenarios {
@@ -280,7 +262,9 @@ test "a list with no column called time is refused" with scenarios {
     ("pid\n", ""),
   )
 
-  with_reused_ids(list, () => {
+  with_machine(() => {
+    write_file("log", log_with_reused_ids())
+    write_file("k.csv", list)
     for command in ["report log", "chance log ocr --age 5s --within 10s"] {
       expect run_command("{command} --killed k.csv")
         == refusal("k.csv: time: there's no column with this name{hint}, on line 1")
@@ -289,7 +273,9 @@ test "a list with no column called time is refused" with scenarios {
 }
 
 test "a list's columns can come in any order, among others" with scenarios {
-  with_reused_ids("time,document,pid\n2027-01-08T09:00:10Z,a.pdf,7\n", () => {
+  with_machine(() => {
+    write_file("log", log_with_reused_ids())
+    write_file("k.csv", "time,document,pid\n2027-01-08T09:00:10Z,a.pdf,7\n")
     expect run_command("chance log ocr --age 5s --within 10s --killed k.csv") == CommandResult {
       stdout: "ocr, inputs of 1 MB to 10 MB: 60.0% within 10s (5 watched at this age)\n",
     }
@@ -304,7 +290,9 @@ test "kills that fit several converters are pointed out, and apply to them all" 
   )
 
   stderr = "too-long: more than one converter in the log fits {warning}\n"
-  with_reused_ids("pid,time\n{rows}", () => {
+  with_machine(() => {
+    write_file("log", log_with_reused_ids())
+    write_file("k.csv", "pid,time\n{rows}")
     reported = run_command("report log --killed k.csv")
     expect reported.exit_code == 0 and reported.stdout.contains(counts)
     expect reported.stderr == stderr
@@ -317,7 +305,9 @@ test "kills that fit several converters are pointed out, and apply to them all" 
 
 test "the warning about kills that fit several follows the one about those that fit none"
     with scenarios {
-  with_reused_ids("pid,time\n7,\n8,\n55,\n", () => {
+  with_machine(() => {
+    write_file("log", log_with_reused_ids())
+    write_file("k.csv", "pid,time\n7,\n8,\n55,\n")
     expect run_command("chance log ocr --age 5s --within 10s --killed k.csv") == CommandResult {
       stdout: "ocr, inputs of 1 MB to 10 MB: 40.0% within 10s (5 watched at this age)\n",
       stderr: "too-long: no converter in the log fits 1 listed kill\n"
@@ -327,8 +317,10 @@ test "the warning about kills that fit several follows the one about those that 
 }
 
 test "a kill's other converter may have another program and boot" with scenarios {
-  other = vanished(8, 0.5, 9.5).replace("ocr", "xl").replace("T09:", "T15:")
-  with_reused_ids("pid,time\n8,\n", more_lines: batch("c", [other]), scene: () => {
+  other = Record { ..vanished(8, 500ms, 9.5s), program: "xl", started: nine + 6h }
+  with_machine(() => {
+    write_file("log", log_with_reused_ids() + line_of([other], boot: "another"))
+    write_file("k.csv", "pid,time\n8,\n")
     expect run_command("chance log ocr --age 5s --within 10s --killed k.csv") == CommandResult {
       stdout: "ocr, inputs of 1 MB to 10 MB: 80.0% within 10s (5 watched at this age)\n",
       stderr: "too-long: more than one converter in the log fits 1 listed kill\n",
@@ -345,21 +337,22 @@ data Row { pid: FewPids, time: FiveMinutes? }
 // It's found gone after five minutes, and has two records.
 data Run { pid: FewPids, start: FiveMinutes, is_ocr: Bool, is_large: Bool, is_first_boot: Bool }
 
-fn idle_at(age: Duration) -> Reading { Reading { age, processor: 0s } }
-
 fn Run.lines(self, start_ticks: Size) -> Text {
   first = Record {
+    ..seen(@pid, [1s, 1m], start: @start * 5m),
     process: ProcessKey { pid: @pid, start_ticks },
-    started: nine + @start * 5m,
     program: if @is_ocr { "ocr" } else { "pdf" },
     input_bytes: if @is_large { 2_000_000 } else { 500 },
-    readings: [idle_at(1s), idle_at(1m)],
-    ending: :running,
   }
 
-  second = Record { ..first, readings: [idle_at(1m)], ending: :exited(idle_at(5m)) }
+  second = Record { ..first, readings: [busy_at(1m)], ending: :exited(busy_at(5m)) }
   boot = if @is_first_boot { "a" } else { "b" }
-  Batch { boot, records: [first] }.line() + Batch { boot, records: [second] }.line()
+  line_of([first], boot) + line_of([second], boot)
+}
+
+// Each run has a start tick of its own, so no two are the same converter.
+fn write_runs(runs: [Run]) {
+  write_file("log", "{header}\n" + List.filled_by(runs.size, at => runs[at].lines(at)).join(""))
 }
 
 fn Row.fits(self, run: Run) -> Bool {
@@ -371,6 +364,10 @@ fn Row.fits(self, run: Run) -> Bool {
 fn Row.line(self) -> Text {
   time = @time else return "{@pid},\n"
   "{@pid},{nine + time * 5m}\n"
+}
+
+fn write_rows(path: Str, rows: [Row]) {
+  write_file(path, "pid,time\n" + rows.map(row => row.line()).join(""))
 }
 
 fn warning_of(converters: Str, rows: Size) -> Text {
@@ -385,11 +382,11 @@ test "every row of a list takes away just one completion, or is counted in a war
   runs: List<Run>,
   rows: List<Row>,
 ) with scenarios {
-  log = "{header}\n" + List.filled_by(runs.size, number => runs[number].lines(number)).join("")
-  list = "pid,time\n" + rows.map(row => row.line()).join("")
   fitted = rows.map(row => runs.count(run => row.fits(run)))
 
-  scenarios.run(main, autostart: false, files: [("log", log), ("killed", list)], () => {
+  with_machine(() => {
+    write_runs(runs)
+    write_rows("killed", rows)
     result = run_command("report log --killed killed")
     expect result.exit_code == 0
     expect result.stderr
@@ -404,16 +401,14 @@ test "every row of a list takes away just one completion, or is counted in a war
   })
 }
 
-// Each pair has a number of converters, and the age at which they were last seen alive.
-fn lives(first_pid: Int, counts: [(Int, F64)], program: Str = "scan2text") -> List<Text> {
-  ages = counts.flat_map(((count, age)) => List.filled(count, age))
-  List.filled_by(ages.size, at => vanished(first_pid + at, 0.5, ages[at]).replace("ocr", program))
+fn quick_scans() -> List<Record> {
+  many_vanished(101, [(12, 1.5s), (9, 2.5s), (7, 3.5s)], "scan2text")
 }
 
-fn quick_scans() -> List<Text> { lives(101, [(12, 1.5), (9, 2.5), (7, 3.5)]) }
-
 // With --max-loss 10, their timeout is 5s.
-fn thirty_scans() -> List<Text> { quick_scans() + lives(129, [(1, 39.5), (1, 411.5)]) }
+fn thirty_scans() -> List<Record> {
+  quick_scans() + many_vanished(129, [(1, 39.5s), (1, 411.5s)], "scan2text")
+}
 
 const raised_to_90s = """
   scan2text, inputs of 1 MB to 10 MB
@@ -440,7 +435,8 @@ const raised_to_90s = """
   """
 
 test "a floor that isn't round gets a row of its own" with scenarios {
-  with_records(thirty_scans(), [], () => {
+  with_machine(() => {
+    write_log(thirty_scans())
     expect run_command(
       "report log --max-loss 10 --at-least {each("90s", "1m30s", "1.5m", "90000ms")}"
     ) == CommandResult { stdout: raised_to_90s }
@@ -448,7 +444,8 @@ test "a floor that isn't round gets a row of its own" with scenarios {
 }
 
 test "a round floor uses the row that's there" with scenarios {
-  with_records(thirty_scans(), [], () => {
+  with_machine(() => {
+    write_log(thirty_scans())
     expect run_command("report log --max-loss 10 --within 30s --at-least 20s").stdout == """
       scan2text, inputs of 1 MB to 10 MB
       30 converters: 30 completed, 0 killed, 0 left running.
@@ -475,7 +472,8 @@ test "a round floor uses the row that's there" with scenarios {
 }
 
 test "a timeout that's as long as the floor is printed as it is without one" with scenarios {
-  with_records(thirty_scans(), [], () => {
+  with_machine(() => {
+    write_log(thirty_scans())
     expect run_command(
       "report log --max-loss 10 {each("", "--at-least 1s", "--at-least 5s")}"
     ).stdout == """
@@ -503,10 +501,11 @@ test "a timeout that's as long as the floor is printed as it is without one" wit
 }
 
 test "the floor leaves alone the groups with a longer timeout, or with none" with scenarios {
-  large = lives(131, [(10, 69.5), (11, 99.5), (1, 1499.5)])
-    .map(scan => scan.replace("2000000", "50000000"))
-  few = lives(153, [(1, 2.5), (1, 6.5), (1, 199.5)], "xl2pdf")
-  with_records(thirty_scans() + large + few, [], () => {
+  large = many_vanished(131, [(10, 69.5s), (11, 99.5s), (1, 1499.5s)], "scan2text")
+    .map(scan => Record { ..scan, input_bytes: 50_000_000 })
+  few = many_vanished(153, [(1, 2.5s), (1, 6.5s), (1, 199.5s)], "xl2pdf")
+  with_machine(() => {
+    write_log(thirty_scans() + large + few)
     expect run_command("report log --max-loss 10 --at-least 90s").stdout
       == raised_to_90s + "\n\n" + """
         scan2text, inputs of 10 MB to 100 MB
@@ -548,7 +547,9 @@ test "the floor leaves alone the groups with a longer timeout, or with none" wit
 }
 
 test "the timeout that was replaced comes after the line about those still running" with scenarios {
-  with_records(quick_scans() + lives(129, [(6, 699.5)]), [129, 130, 131, 132, 133, 134], () => {
+  with_machine(() => {
+    write_log(quick_scans() + many_vanished(129, [(6, 699.5s)], "scan2text"))
+    write_kills([129, 130, 131, 132, 133, 134])
     expect run_command("report log --killed killed --max-stuck 20 --at-least 45s").stdout == """
       scan2text, inputs of 1 MB to 10 MB
       34 converters: 28 completed, 6 killed, 0 left running.
@@ -584,7 +585,8 @@ test "a floor has to be below an age at which a converter was seen alive" with s
     ("300000000h", "No timeout is recommended"),
   )
 
-  with_records(thirty_scans(), [], () => {
+  with_machine(() => {
+    write_log(thirty_scans())
     result = run_command("report log --max-loss 10 --at-least {floor}")
     expect result.exit_code == 0 and result.stdout.contains(advice)
     expect result.stdout.ends_with("\nWithout --at-least it would be 5s.\n")
@@ -592,7 +594,8 @@ test "a floor has to be below an age at which a converter was seen alive" with s
 }
 
 test "a floor that isn't a whole number of seconds, 1s or more, is refused by name" with scenarios {
-  with_records(thirty_scans(), [], () => {
+  with_machine(() => {
+    write_log(thirty_scans())
     for command in ["report log", "running log --overdue"] {
       for bad in ["1500ms", "0s", "500ms", "1.000001s", "-1s", "90", "soon", ""] {
         result = run_command("{command} --at-least {bad}")
@@ -605,24 +608,22 @@ test "a floor that isn't a whole number of seconds, 1s or more, is refused by na
 }
 
 test "watch and chance take no floor" with scenarios {
-  with_records(thirty_scans(), [], () => {
+  with_machine(() => {
+    write_log(thirty_scans())
     for command in ["watch log scan2text --for 1s", "chance log scan2text --age 1s"] {
       expect run_command("{command} --at-least 90s").exit_code == 2
     }
   })
 }
 
-// Twenty-four complete at 1.5s, and processes 200 to 205 are found gone at 61s.
-fn with_two_lists(own: Str, intake: Str, scene: fn()) {
-  quick = `{"exited":{"age":1.5,"processor":1}}`
-  records = List.filled_by(24, index => busy(100 + index, [0.5, 1.0], quick))
-    + List.filled_by(6, index => vanished(200 + index, 0.5, 60.0))
-  with_records(records, [], () => {
-    write_file("/proc/sys/kernel/random/boot_id", "c\n")
-    write_file("own.csv", own)
-    write_file("intake.csv", intake)
-    scene()
-  })
+// In the log, twenty-four complete at 1.5s, and processes 200 to 205 are found gone at 61s.
+fn write_log_and_lists(own: Str, intake: Str) {
+  quick: Ending = :exited(Reading { age: 1.5s, processor: 1s })
+  write_log(
+    List.filled_by(24, at => seen(100 + at, [500ms, 1s], quick)) + many_vanished(200, [(6, 1m)])
+  )
+  write_file("own.csv", own)
+  write_file("intake.csv", intake)
 }
 
 const both_lists = "--killed own.csv --killed intake.csv"
@@ -632,7 +633,8 @@ const intake_list =
   "time,reason,pid\n2027-01-08T09:01:01Z,hung,203\n,hung,204\n2027-01-08T09:01:01Z,hung,205\n"
 
 test "a report counts the kills of two lists, each with its own header" with scenarios {
-  with_two_lists(own_list, intake_list, () => {
+  with_machine(() => {
+    write_log_and_lists(own_list, intake_list)
     expect run_command("report log --max-stuck 25 {both_lists}") == CommandResult {
       stdout: """
         ocr, inputs of 1 MB to 10 MB
@@ -660,15 +662,17 @@ test "a report counts the kills of two lists, each with its own header" with sce
 }
 
 test "lists may share a kill, or have none" with scenarios {
-  with_two_lists(own_list, "time,pid\n,201\n,203\n,204\n", () => {
+  with_machine(() => {
+    write_log_and_lists(own_list, "time,pid\n,201\n,203\n,204\n")
     write_file("new.csv", "pid,time\n")
-    expect chance("--age 10s --within 51s {both_lists} --killed new.csv")
+    expect ask_chance("--age 10s --within 51s {both_lists} --killed new.csv")
       == "16.7% within 51s (6 watched at this age)\n"
   })
 }
 
 test "a warning counts the rows of every list" with scenarios {
-  with_two_lists("pid,time\n200,\n900,\n", "pid,time\n901,\n201,\n902,\n", () => {
+  with_machine(() => {
+    write_log_and_lists("pid,time\n200,\n900,\n", "pid,time\n901,\n201,\n902,\n")
     expect run_command("running log --overdue {both_lists}")
       == CommandResult { stderr: "too-long: no converter in the log fits 3 listed kills\n" }
   })
@@ -682,7 +686,8 @@ test "a list that can't be used is refused by name, wherever it comes" with scen
   )
 
   lists = each("{bad} --killed intake.csv", "intake.csv --killed {bad}")
-  with_two_lists("pid,when\n200,\n", intake_list, () => {
+  with_machine(() => {
+    write_log_and_lists("pid,when\n200,\n", intake_list)
     expect run_command("{command} --killed {lists}") == refusal("{bad}: {reason}")
   })
 }
@@ -693,14 +698,12 @@ test "however the kills are split among lists, the answer is that for one list o
   runs: List<Run>,
   placed: List<(Row, ListNumber)>,
 ) with scenarios {
-  log = "{header}\n" + List.filled_by(runs.size, number => runs[number].lines(number)).join("")
-  files = [("/proc/sys/kernel/random/boot_id", "c\n".bytes), ("log", log.bytes)]
-
-  scenarios.run(main, autostart: false, files: files, () => {
-    write_file("all", "pid,time\n" + placed.map(((row, _)) => row.line()).join(""))
+  with_machine(() => {
+    write_runs(runs)
+    write_rows("all", placed.map(((row, _)) => row))
     var options = ""
     for number, rows in placed.group_by(((_, number)) => number) {
-      write_file("list{number}", "pid,time\n" + rows.map(((row, _)) => row.line()).join(""))
+      write_rows("list{number}", rows.map(((row, _)) => row))
       options.add(" --killed list{number}")
     }
 
@@ -711,15 +714,16 @@ test "however the kills are split among lists, the answer is that for one list o
 }
 
 // Twenty complete at 40s, and sixty are killed at 10m.
-fn with_mostly_kills(scene: fn()) {
-  records = lives(100, [(20, 39.0)], "ocr") + lives(200, [(60, 599.0)], "ocr")
-  with_records(records, List.filled_by(60, index => 200 + index), scene)
+fn write_mostly_kills() {
+  write_log(many_vanished(100, [(20, 39s)]) + many_vanished(200, [(60, 599s)]))
+  write_kills(List.filled_by(60, index => 200 + index))
 }
 
 const lax_report = "report log --killed killed --max-loss 30 --max-stuck 80"
 
 test "a recommended timeout has its row, even long before the first completion" with scenarios {
-  with_mostly_kills(() => {
+  with_machine(() => {
+    write_mostly_kills()
     expect run_command(lax_report).stdout == """
       ocr, inputs of 1 MB to 10 MB
       80 converters: 20 completed, 60 killed, 0 left running.
@@ -743,7 +747,8 @@ test "a recommended timeout has its row, even long before the first completion" 
 }
 
 test "a timeout that the floor replaced gains no row" with scenarios {
-  with_mostly_kills(() => {
+  with_machine(() => {
+    write_mostly_kills()
     expect run_command("{lax_report} --at-least 7s").stdout == """
       ocr, inputs of 1 MB to 10 MB
       80 converters: 20 completed, 60 killed, 0 left running.

@@ -1,0 +1,47 @@
+// Records and logs for tests.
+
+import ./records { Batch, Ending, ProcessKey, Reading, Record, header }
+
+pub const nine = Moment.from_seconds(1_799_398_800)  // 2027-01-08T09:00:00Z
+
+pub fn busy_at(age: Duration) -> Reading { Reading { age, processor: age } }
+
+// A converter that started `start` after nine, kept one core busy, and was seen at these ages.
+pub fn seen(
+  pid: Int,
+  ages: [Duration],
+  ending: Ending = :running,
+  program: Str = "ocr",
+  input_bytes: Size? = 2_000_000,
+  start: Duration = 0s,
+) -> Record {
+  Record {
+    process: ProcessKey { pid, start_ticks: start.ms() / 10 },
+    started: nine + start,
+    program,
+    input_bytes,
+    readings: ages.map(busy_at),
+    ending,
+  }
+}
+
+// It was seen at two ages, and the next sample, a second later, found it gone.
+pub fn vanished(pid: Int, first: Duration, last: Duration, start: Duration = 0s) -> Record {
+  seen(pid, [first, last], :exited(Reading { age: last + 1s, processor: last }), start: start)
+}
+
+// Each pair has a number of converters, and the age at which they were last seen alive.
+pub fn many_vanished(
+  first_pid: Int,
+  counts: [(Int, Duration)],
+  program: Str = "ocr",
+) -> List<Record> {
+  ages = counts.flat_map(((count, age)) => List.filled(count, age))
+  List.filled_by(ages.size, at => Record { ..vanished(first_pid + at, 500ms, ages[at]), program })
+}
+
+pub fn line_of(take records: List<Record>, boot: Str = "earlier") -> Text {
+  Batch { boot, records }.line()
+}
+
+pub fn log_of(take records: List<Record>) -> Text { "{header}\n{line_of(records)}" }
