@@ -1,18 +1,7 @@
-import ./records { Ending, Reading, Record }
+import ./records { Ending }
+import ./sample_logs { busy_at, nine, seen }
 
-const noon = Moment.from_seconds(1_799_409_600)
-const exited: Ending = :exited(Reading { age: 9s, processor: 0s })
-
-fn record(pid: Int, program: Str, input_bytes: Size?, ending: Ending, start: Size = 0) -> Record {
-  Record {
-    process: ProcessKey { pid, start_ticks: start },
-    started: noon + start * 10ms,
-    program,
-    input_bytes,
-    readings: [Reading { age: 1s, processor: 0s }, Reading { age: 8s, processor: 0s }],
-    ending,
-  }
-}
+const exited: Ending = :exited(busy_at(9s))
 
 test "each size class begins at its round number" {
   expect size_class(0) == :tiny and size_class(99_999) == :tiny
@@ -27,15 +16,15 @@ test "converters are grouped by program and size" {
   history.add(Batch {
     boot: "a",
     records: [
-      record(1, "pdf", none, exited),
-      record(2, "pdf", 10, exited),
-      record(3, "pdf", 20, :running),
-      record(4, "pdf", 30, exited),
-      record(5, "ocr", 2_000_000, :signaled),
+      seen(1, [1s, 8s], exited, "pdf", none),
+      seen(2, [1s, 8s], exited, "pdf", 10),
+      seen(3, [1s, 8s], :running, "pdf", 20),
+      seen(4, [1s, 8s], exited, "pdf", 30),
+      seen(5, [1s, 8s], :signaled, "ocr", 2_000_000),
     ],
   })
 
-  groups = history.groups(Kills.of([Kill { pid: 4, time: noon }]))
+  groups = history.groups(Kills.of([Kill { pid: 4, time: nine }]))
   expect groups.map(group => "{group.program} {group.size.name}")
     == ["ocr medium", "pdf tiny", "pdf unknown"]
   expect groups[1].counts == Counts { completed: 1, killed: 1, left_running: 1 }
@@ -44,11 +33,11 @@ test "converters are grouped by program and size" {
 
 test "an id that's reused, or that comes again after a reboot, is another converter" {
   var history = History.new()
-  an_hour_later = record(1, "pdf", 10, exited, start: 360_000)
-  history.add(Batch { boot: "a", records: [record(1, "pdf", 10, exited), an_hour_later] })
-  history.add(Batch { boot: "b", records: [record(1, "pdf", 10, :running)] })
+  an_hour_later = seen(1, [1s, 8s], exited, "pdf", 10, start: 1h)
+  history.add(Batch { boot: "a", records: [seen(1, [1s, 8s], exited, "pdf", 10), an_hour_later] })
+  history.add(Batch { boot: "b", records: [seen(1, [1s, 8s], :running, "pdf", 10)] })
 
-  kills = Kills.of([Kill { pid: 1, time: noon + 1h }, Kill { pid: 1, time: noon + 2h }])
+  kills = Kills.of([Kill { pid: 1, time: nine + 1h }, Kill { pid: 1, time: nine + 2h }])
   expect history.groups(kills)[0].counts == Counts { completed: 1, killed: 1, left_running: 1 }
   expect history.count_misfits(kills) == Misfits { unmatched: 1, ambiguous: 0 }
 }

@@ -1,5 +1,6 @@
 import ./processes { State }
-import ./records { Batch, ProcessKey, Reading, Record }
+import ./records { Batch, ProcessKey }
+import ./sample_logs
 
 fn process(
   pid: Int,
@@ -19,15 +20,7 @@ fn find_at_ten(
   logged_bytes: Size? = 500,
   seen_bytes: Size? = 2_000_000,
 ) -> List<Live> {
-  record = Record {
-    process: ProcessKey { pid: 7, start_ticks: 0 },
-    started: Moment.epoch(),
-    program: "pdf",
-    input_bytes: logged_bytes,
-    readings: [Reading { age: 1s, processor: 0s }],
-    ending: :running,
-  }
-
+  record = sample_logs.seen(7, [1s], program: "pdf", input_bytes: logged_bytes)
   var history = History.new()
   history.add(Batch { boot: "b", records: [record] }) catch _ { panic("it has one record") }
   snapshot = Snapshot {

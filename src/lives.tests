@@ -3,8 +3,9 @@
 import ./curves { certain, chance_of_completing }
 import ./groups { Group, History }
 import ./kills { Kill, Kills }
-import ./records { Batch, Ending, ProcessKey, Reading, Record }
+import ./records { Batch, Ending, Record }
 import ./report
+import ./sample_logs { busy_at, seen }
 import ./timeouts { Policy }
 
 // With so few ages, kills and completions often share an interval.
@@ -28,25 +29,16 @@ fn Life.is_watched_at(self, age: Int) -> Bool {
   }
 }
 
-fn reading(seconds: Int) -> Reading { Reading { age: seconds * 1s, processor: seconds * 1s } }
-
 fn Life.record(self, pid: Int) -> Record {
   ending: Ending = match @end {
     :left_running => :running
-    :exited => :exited(reading(@found_ended()))
-    :signaled => :signaled_at(reading(@found_ended()))
+    :exited => :exited(busy_at(@found_ended() * 1s))
+    :signaled => :signaled_at(busy_at(@found_ended() * 1s))
     :undated_signal => :signaled
   }
 
   ages: List<Int> = if @seen_for == 0 { [@first_seen] } else { [@first_seen, @last_alive()] }
-  Record {
-    process: ProcessKey { pid, start_ticks: 0 },
-    started: Moment.epoch(),
-    program: "ocr",
-    input_bytes: none,
-    readings: ages.map(reading),
-    ending,
-  }
+  seen(pid, ages.map(age => age * 1s), ending, input_bytes: none)
 }
 
 fn group_of(lives: [Life]) -> Group? {

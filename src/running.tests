@@ -1,54 +1,49 @@
-// These tests run the real main on a simulated machine, whose /proc is made of ordinary files.
-
 import server/scenarios {
   CommandResult, main_host, remove_file, run_command, start_command, wait, write_file,
 }
-import ./main
-import ./records { Batch, ProcessKey, Reading, Record, header }
-
-fn idle_at(age: Duration) -> Reading { Reading { age, processor: 0s } }
-
-fn record(pid: Int, program: Str, input_bytes: Size?, start_ticks: Size = 0) -> Record {
-  Record {
-    process: ProcessKey { pid, start_ticks },
-    started: Moment.epoch(),
-    program,
-    input_bytes,
-    readings: [idle_at(100ms), idle_at(1s)],
-    ending: :running,
-  }
-}
+import ./machine { current_boot, refusal, with_machine }
+import ./records { Ending, Record }
+import ./sample_logs { busy_at, line_of, log_of, seen }
 
 // Ninety-five complete at 1.5s and five are still running at 6s, so the timeout is 2s.
 fn hundred(first_pid: Int, program: Str, input_bytes: Size?) -> List<Record> {
   List.filled_by(100, index => {
-    quick = record(first_pid + index, program, input_bytes)
     if index < 95 {
-      Record { ..quick, ending: :exited(idle_at(1.5s)) }
+      seen(first_pid + index, [100ms, 1s], :exited(busy_at(1.5s)), program, input_bytes)
     } else {
-      Record { ..quick, readings: [idle_at(100ms), idle_at(6s)] }
+      seen(first_pid + index, [100ms, 6s], :running, program, input_bytes)
     }
   })
 }
 
 fn usual_log() -> Text {
-  records =
+  log_of(
     hundred(100, "conv", 2_000_000) + hundred(200, "conv", none) + hundred(300, "helper", 2_000_000)
-  "{header}\n{Batch { boot: "a", records }.line()}"
+  )
 }
 
-// The scene begins 10s after the machine booted. A command takes a few milliseconds to start.
-fn with_machine(scene: fn(), log: Str = usual_log()) {
-  files = [("/proc/sys/kernel/random/boot_id", "b\n".bytes), ("log", log.bytes)]
-  scenarios.run(main.main, autostart: false, files: files, () => {
-    wait(10s)
-    scene()
-  })
+// Process 1 was left running, and the id 7 was used twice.
+fn small_log() -> Text {
+  exited: Ending = :exited(busy_at(2s))
+  log_of([
+    seen(1, [100ms, 1s], :running, "scan2text"),
+    seen(7, [100ms, 1s], exited, "scan2text"),
+    seen(7, [100ms, 1s], exited, "scan2text", start: 1h),
+  ])
+}
+
+// A command takes a few milliseconds to start, so it looks just after this.
+const uptime = 10s
+
+// Writes the log, and waits until the machine has been up for `uptime`.
+fn prepare(log: Str = usual_log()) {
+  write_file("log", log)
+  wait(uptime)
 }
 
 // It has used a tenth of a second of processor time.
 fn add_process(pid: Int, name: Str, age: Duration, parent: Int = 1, state: Str = "S") {
-  start_ticks = (10s - age).ms() / 10
+  start_ticks = (uptime - age).ms() / 10
   fields = "{" 0".repeat(9)} 10{" 0".repeat(7)} {start_ticks}{" 0".repeat(30)}"
   write_file("/proc/{pid}/stat", "{pid} ({name}) {state} {parent}{fields}\n")
   write_file("/proc/{pid}/cmdline", "{name}\0secret.pdf\0")
@@ -74,6 +69,7 @@ const nothing_running = CommandResult { stdout: "No converters are running.\n" }
 
 test "each converter is held against its own group" with scenarios {
   with_machine(() => {
+    prepare()
     for (pid, age) in [(9, 6s), (8, 5s), (7, 4s), (6, 1s)] { add_process(pid, "conv", age) }
     for (pid, bytes) in [(9, 2_000_000), (8, 50_000), (6, 2_000_000)] { add_document(pid, bytes) }
     expect run_command("running log --within 1s") == CommandResult {
@@ -108,6 +104,7 @@ test "the list and the limits decide the timeout, as they do in a report" with s
   )
 
   with_machine(() => {
+    prepare()
     write_file("killed", "pid,time\n" + List.filled_by(80, index => "{100 + index},\n").join(""))
     add_process(7, "conv", 5s)
     add_document(7)
@@ -124,6 +121,7 @@ test "the floor decides the timeout and who's overdue, as it does in a report" w
   )
 
   with_machine(() => {
+    prepare()
     for (pid, age) in [(7, 8s), (8, 3s)] {
       add_process(pid, "conv", age)
       add_document(pid)
@@ -142,6 +140,7 @@ test "the floor decides the timeout and who's overdue, as it does in a report" w
 
 test "the floor gives no timeout to a converter that had none" with scenarios {
   with_machine(() => {
+    prepare()
     expect run_command("running log --max-loss 10 --at-least 90s") == nothing_running
     for pid in [7, 8] { add_process(pid, "conv", 5s) }
     add_document(7, 50_000)
@@ -152,6 +151,7 @@ test "the floor gives no timeout to a converter that had none" with scenarios {
 
 test "workers and zombies have no rows, even if their converter is hidden" with scenarios {
   with_machine(() => {
+    prepare()
     add_process(7, "conv", 5s)
     add_process(9, "helper", 5s, parent: 7)
     add_process(8, "sleep", 5s, parent: 9)
@@ -170,6 +170,7 @@ test "workers and zombies have no rows, even if their converter is hidden" with 
 
 test "--overdue has the oldest first, and no worker that has ended" with scenarios {
   with_machine(() => {
+    prepare()
     for (pid, age) in [(20, 3s), (10, 3s), (30, 4s), (40, 1s)] {
       add_process(pid, "conv", age)
       add_document(pid)
@@ -182,10 +183,12 @@ test "--overdue has the oldest first, and no worker that has ended" with scenari
 }
 
 test "a logged converter is known by its boot, id and start, even if it's listed" with scenarios {
-  (boot, start_ticks, is_shown) = each(("b", 500, true), ("a", 500, false), ("b", 501, false))
+  (boot, start, is_shown) =
+    each((current_boot, 5s, true), ("earlier", 5s, false), (current_boot, 5010ms, false))
   (bytes, label) = each((some(2_000_000), "1 MB to 10 MB"), (none, "unknown size"))
-  line = Batch { boot, records: [record(7, "conv", bytes.map(n => Size(n)), start_ticks)] }.line()
-  with_machine(log: usual_log() + line, scene: () => {
+  line = line_of([seen(7, [100ms, 1s], :running, "conv", bytes.map(n => Size(n)), start)], boot)
+  with_machine(() => {
+    prepare(usual_log() + line)
     write_file("killed", "pid,time\n7,\n")
     add_process(7, "sleep", 5s)
     if is_shown {
@@ -200,6 +203,7 @@ test "a logged converter is known by its boot, id and start, even if it's listed
 
 test "it runs beside an observer, and finds what that has logged" with scenarios {
   with_machine(() => {
+    prepare()
     add_process(7, "conv", 5s)
     add_document(7)
     observer = start_command("watch log conv --for 70s")
@@ -213,6 +217,7 @@ test "it runs beside an observer, and finds what that has logged" with scenarios
 test "it looks at the processes after reading the log and the list" with scenarios {
   slow_file = each("log", "killed")
   with_machine(() => {
+    prepare()
     write_file("killed", "pid,time\n")
     add_process(7, "conv", 5s)
     main_host().edit_disk(disk => { expect disk.stall(slow_file) })
@@ -224,20 +229,10 @@ test "it looks at the processes after reading the log and the list" with scenari
   })
 }
 
-// Process 1 was left running, and the id 7 was used twice.
-fn small_log() -> Text {
-  again = Record { ..record(7, "scan2text", 2_000_000), ending: :exited(idle_at(2s)) }
-  later = Record { ..again, process: ProcessKey { pid: 7, start_ticks: 361_000 } }
-  "{header}\n{Batch { boot: "a", records: [record(1, "scan2text", 2_000_000), again, later] }.line()}"
-}
-
-fn refusal(message: Str) -> CommandResult {
-  CommandResult { exit_code: 1, stderr: "too-long: {message}\n" }
-}
-
 test "it has a report's warnings and refusals, and refuses a program that the log lacks"
     with scenarios {
-  with_machine(log: small_log(), scene: () => {
+  with_machine(() => {
+    prepare(small_log())
     add_process(1, "init", 10s, parent: 0)
     expect run_command("running log --within 10s --max-loss 2 --max-stuck 0") == nothing_running
     expect run_command("running log scan2text xl2pdf") == refusal("log has no runs of xl2pdf")
@@ -258,7 +253,8 @@ test "it has a report's warnings and refusals, and refuses a program that the lo
 }
 
 test "a log with no converters says so, and lacks every program" with scenarios {
-  with_machine(log: small_log().first_bytes(80), scene: () => {
+  with_machine(() => {
+    prepare(small_log().first_bytes(80))
     stderr = "too-long: log, line 2: skipped, as it's incomplete or damaged\n"
     expect run_command("running log")
       == CommandResult { stdout: "No converters have been seen.\n", stderr }

@@ -1,5 +1,3 @@
-// These tests run the real main on a simulated machine, whose /proc is made of ordinary files.
-
 import server/scenarios {
   CommandResult, main_host, power_loss, read_file, remove_file, run_command, start_command, wait,
   write_file,
@@ -10,17 +8,8 @@ import unix { FakeProcess }
 import ./curves { certain, chance_of_completing }
 import ./groups { History }
 import ./kills { Kills }
-import ./main
+import ./machine { with_machine }
 import ./records { Pid, header }
-
-fn with_machine(scene: fn()) {
-  scenarios.run(
-    main.main,
-    autostart: false,
-    files: [("/proc/sys/kernel/random/boot_id", "b\n")],
-    scene,
-  )
-}
 
 // The process has been running since the machine booted.
 fn running_stat(pid: Int) -> Text { "{pid} (ocr) S 1{" 0".repeat(48)}\n" }
