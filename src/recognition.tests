@@ -1,6 +1,6 @@
 import file_details
 import system { FakeDisk }
-import ./records { ProcessKey }
+import ./sample_processes { process }
 
 fn find(program: Str, kernel_name: Str, command: Str) -> Int? {
   position_of(program, kernel_name, command.words().map(word => copy word))
@@ -99,8 +99,7 @@ with Fs, Disk, FileInfo, FileControl = FakeDisk.new()
 
 fn identify_command(command: Str) -> Identity? {
   Fs.files["/proc/7/cmdline"] = command.replace(" ", "\0").into_bytes()
-  key = ProcessKey { pid: 7, start_ticks: 0 }
-  status = Status { key, name: "x", parent: 1, state: :alive, processor: 0s }
+  status = process(7, "x")
   identify(status, FileTime.from_nanos(Fs.time).moment() + 1s, ["pdf", "ocr"])
 }
 
@@ -121,8 +120,7 @@ test "the input is the largest file among the arguments, or else standard input"
 }
 
 test "among a log's programs, a script comes before its interpreter" {
-  key = ProcessKey { pid: 7, start_ticks: 0 }
-  status = Status { key, name: "sh", parent: 1, state: :alive, processor: 0s }
+  status = process(7, "sh")
   (command, program) = each(("sh\0ocr", "ocr"), ("sh\0other", "sh"), ("cat\0ocr", "neither"))
   Fs.files["/proc/7/cmdline"] = copy command.bytes
   programs: List<Text> = if each(true, false) { ["ocr", "sh"] } else { ["sh", "ocr"] }

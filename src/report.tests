@@ -1,8 +1,6 @@
 import ./evidence { Stretch }
 import ./groups { Counts }
-import ./samples { Sample, Seconds, completed, evidence_of, left_running, oldest_in }
-
-const usual = Policy { max_loss: certain / 100, max_stuck: certain / 20 }
+import ./samples { Sample, Seconds, completed, evidence_of, left_running, oldest_in, usual }
 
 fn group_of(take evidence: Evidence) -> Group {
   counts = Counts { completed: 194, killed: 1, left_running: 5 }

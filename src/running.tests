@@ -2,8 +2,10 @@ import server/scenarios {
   CommandResult, main_host, remove_file, run_command, start_command, wait, write_file,
 }
 import ./machine { current_boot, refusal, with_machine }
+import ./processes { State }
 import ./records { Ending, Record }
 import ./sample_logs { busy_at, line_of, log_of, seen }
+import ./sample_processes { process, stat_text }
 
 // Ninety-five complete at 1.5s and five are still running at 6s, so the timeout is 2s.
 fn hundred(first_pid: Int, program: Str, input_bytes: Size?) -> List<Record> {
@@ -42,10 +44,8 @@ fn prepare(log: Str = usual_log()) {
 }
 
 // It has used a tenth of a second of processor time.
-fn add_process(pid: Int, name: Str, age: Duration, parent: Int = 1, state: Str = "S") {
-  start_ticks = (uptime - age).ms() / 10
-  fields = "{" 0".repeat(9)} 10{" 0".repeat(7)} {start_ticks}{" 0".repeat(30)}"
-  write_file("/proc/{pid}/stat", "{pid} ({name}) {state} {parent}{fields}\n")
+fn add_process(pid: Int, name: Str, age: Duration, parent: Int = 1, state: State = :alive) {
+  write_file("/proc/{pid}/stat", stat_text(process(pid, name, uptime - age, parent, state, 100ms)))
   write_file("/proc/{pid}/cmdline", "{name}\0secret.pdf\0")
 }
 
@@ -155,7 +155,7 @@ test "workers and zombies have no rows, even if their converter is hidden" with 
     add_process(7, "conv", 5s)
     add_process(9, "helper", 5s, parent: 7)
     add_process(8, "sleep", 5s, parent: 9)
-    add_process(6, "helper", 5s, state: "Z")
+    add_process(6, "helper", 5s, state: :exited)
     for pid in [6, 7, 9] { add_document(pid) }
     expect rows(each("", "conv", "helper conv conv")) == [
       "7 conv inputs of 1 MB to 10 MB 5s 300ms ? 2s <- overdue",
@@ -177,7 +177,7 @@ test "--overdue has the oldest first, and no worker that has ended" with scenari
     }
 
     for (pid, parent) in [(100, 10), (9, 10), (41, 40)] { add_process(pid, "conv", 1s, parent) }
-    add_process(21, "sleep", 1s, parent: 20, state: "Z")
+    add_process(21, "sleep", 1s, parent: 20, state: :exited)
     expect run_command("running log --overdue") == CommandResult { stdout: "30\n10 9 100\n20\n" }
   })
 }

@@ -1,6 +1,11 @@
-// Evidence for tests, in whole seconds.
+// Evidence for tests, in whole seconds, and a policy to judge it by.
 
+import ./curves { certain }
 import ./evidence { Evidence, Stretch }
+import ./timeouts { Policy }
+
+// These are the command line's defaults.
+pub const usual = Policy { max_loss: certain / 100, max_stuck: certain / 20 }
 
 // With so few ages, generated stretches often tie, touch and leave gaps.
 pub type Seconds = Int where 0 <= it <= 12

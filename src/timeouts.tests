@@ -1,8 +1,7 @@
 import ./evidence { Stretch }
-import ./samples { completed, left_running, oldest_in }
+import ./samples { completed, left_running, oldest_in, usual }
 
 const percent = certain / 100
-const usual = Policy { max_loss: percent, max_stuck: 5 * percent }
 
 fn advice_for(take stretches: List<Stretch>, policy: Policy = usual) -> Text {
   evidence = Evidence.new(stretches)

@@ -4,28 +4,10 @@ import ./groups { History }
 import ./kills { Kill, Kills }
 import ./processes { State }
 import ./records { Batch }
-
-fn process(
-  pid: Int,
-  name: Str = "ocr",
-  start: Int = 0,
-  parent: Int = 1,
-  state: State = :alive,
-  processor: Duration = 0s,
-) -> Status {
-  Status { key: ProcessKey { pid, start_ticks: start * 100 }, name, parent, state, processor }
-}
+import ./sample_processes { process, snapshot_at, stat_text }
 
 fn Tracker.see(edit self, second: Int, statuses: [Status], unreadable: [Pid] = []) {
-  snapshot = Snapshot {
-    time: second * 1s,
-    finished: second * 1s,
-    boot_time: Moment.epoch(),
-    statuses: Map.of(statuses, status => (status.key.pid, status)),
-    unreadable: Set.of(unreadable),
-  }
-
-  @observe(snapshot, (status, _) => {
+  @observe(snapshot_at(second * 1s, statuses, unreadable), (status, _) => {
     if status.name == "ocr" { Identity { program: "ocr", input_bytes: none } } else { none }
   })
 }
@@ -46,19 +28,19 @@ fn Tracker.summary(edit self) -> List<Text> {
 
 test "converters count from their age when first seen, and the rest are left running" {
   var tracker = Tracker.new(3s)
-  tracker.see(100, [process(7, start: 40), process(9, "cat")])
-  tracker.see(101, [process(7, start: 40), process(8, start: 100)])
-  tracker.see(102, [process(8, start: 100)])
+  tracker.see(100, [process(7, start: 40s), process(9, "cat")])
+  tracker.see(101, [process(7, start: 40s), process(8, start: 100s)])
+  tracker.see(102, [process(8, start: 100s)])
   expect tracker.summary() == ["7: 60 61 gone by 62", "8: 1 2 running"]
 
-  tracker.see(103, [process(8, start: 100)])
+  tracker.see(103, [process(8, start: 100s)])
   expect tracker.summary() == ["8: 2 3 running"]
 }
 
 test "a reused id is a new converter, and a new name isn't" {
   var tracker = Tracker.new(3s)
   tracker.see(1, [process(7), process(8)])
-  tracker.see(2, [process(7, start: 2), process(8, "engine")])
+  tracker.see(2, [process(7, start: 2s), process(8, "engine")])
   expect tracker.summary() == ["7: 1 gone by 2", "8: 1 2 running", "7: 0 running"]
 }
 
@@ -91,8 +73,8 @@ test "nothing is concluded from a stall, or from a process that can't be read" {
 
 test "workers add to their converter's processor time, and never become converters" {
   var tracker = Tracker.new(3s)
-  shell = process(3, "sh", start: 1, parent: 7, processor: 20ms)
-  worker = process(2, start: 2, parent: 3, processor: 300ms)
+  shell = process(3, "sh", start: 1s, parent: 7, processor: 20ms)
+  worker = process(2, start: 2s, parent: 3, processor: 300ms)
   tracker.see(2, [worker, shell, process(7, processor: 1s)])
   tracker.see(3, [Status { ..worker, parent: 1 }, process(7, processor: 1s)])
   tracker.see(4, [Status { ..worker, parent: 1, processor: 2s }, process(7, processor: 1s)])
@@ -108,8 +90,8 @@ data Member { pid: Int, parent: Int, own: Int = 0, waited: Int = 0 }
 // Process 2 is the converter.
 fn Member.status(self) -> Status {
   name = if @pid == 2 { "ocr" } else { "helper" }
-  times = "{@own * 100} 0 {@waited * 100} 0"
-  stat = "{@pid} ({name}) S {@parent}{" 0".repeat(9)} {times}{" 0".repeat(35)}"
+  (processor, waited_for) = ((@own + @waited) * 1s, @waited * 1s)
+  stat = stat_text(Status { ..process(@pid, name, parent: @parent), processor, waited_for })
   processes.parse_stat(stat) else panic("it has every field")
 }
 
@@ -201,7 +183,7 @@ test "whenever the observer stops, the evidence is just what it saw" (
           }
         }
 
-        statuses.push(process(index + 2, start: life.start, state: state))
+        statuses.push(process(index + 2, start: life.start * 1s, state: state))
       }
 
       tracker.see(second, statuses)
@@ -246,7 +228,7 @@ test "kills, stalls and crashes leave the curve where the true lifetimes put it"
 
     for _ in 0..20 {
       pid += 1
-      alive.push(process(pid, start: second))
+      alive.push(process(pid, start: second * 1s))
     }
 
     running = alive

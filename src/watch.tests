@@ -10,20 +10,19 @@ import ./groups { History }
 import ./kills { Kills }
 import ./machine { with_machine }
 import ./records { Pid, header }
+import ./sample_processes { process, stat_text }
 
-// The process has been running since the machine booted.
-fn running_stat(pid: Int) -> Text { "{pid} (ocr) S 1{" 0".repeat(48)}\n" }
-
+// It has been running since the machine booted.
 fn add_converter(pid: Int) {
   write_file("/proc/{pid}/cmdline", "ocr\0")
-  write_file("/proc/{pid}/stat", running_stat(pid))
+  write_file("/proc/{pid}/stat", stat_text(process(pid)))
 }
 
 fn end_converter(pid: Int) { remove_file("/proc/{pid}/stat") }
 
 // It stays as a zombie that died of SIGKILL.
 fn kill_converter(pid: Int) {
-  write_file("/proc/{pid}/stat", "{pid} (ocr) Z 1{" 0".repeat(47)} 9\n")
+  write_file("/proc/{pid}/stat", stat_text(process(pid, state: :signaled)))
 }
 
 fn counts() -> Text {
@@ -194,7 +193,7 @@ fn disk_with(ends: Map<Pid, Duration>) -> FakeDisk {
   var disk = FakeDisk.new()
   for pid, _ in ends {
     disk.write_file("/proc/{pid}/cmdline", "ocr\0")
-    disk.write_file("/proc/{pid}/stat", running_stat(pid))
+    disk.write_file("/proc/{pid}/stat", stat_text(process(pid)))
   }
 
   disk
