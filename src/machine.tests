@@ -3,7 +3,7 @@
 import server/scenarios { CommandResult, run_command, write_file }
 import ./main
 import ./records { Record }
-import ./sample_logs { log_of, nine }
+import ./sample_logs { log_of, nine, vanished }
 
 pub const current_boot = "current"
 
@@ -18,6 +18,12 @@ pub fn write_log(take records: List<Record>) { write_file("log", log_of(records)
 // Writes the list "killed".
 pub fn write_kills(pids: [Int], time: Moment = nine + 1m) {
   write_file("killed", "pid,time\n" + pids.map(pid => "{pid},{time}\n").join(""))
+}
+
+// Ninety-five converters take 40s, and five vanish at an hour because they were killed.
+pub fn write_hundred() {
+  write_log(List.filled_by(100, at => vanished(at + 1, 1s, if at < 95 { 39s } else { 1h })))
+  write_kills([96, 97, 98, 99, 100], nine + 1h)
 }
 
 // Asks about ocr in "log", and leaves the usual group's title out of the answer.

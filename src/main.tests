@@ -1,15 +1,9 @@
 // These tests run the real main on a simulated machine.
 
 import server/scenarios { CommandResult, run_command, write_file }
-import ./machine { ask_chance, refusal, with_machine, write_kills, write_log }
-import ./records { Ending, ProcessKey, Reading, Record, header }
-import ./sample_logs { busy_at, line_of, log_of, many_vanished, nine, seen, vanished }
-
-// Ninety-five converters take 40s, and five vanish at an hour because they were killed.
-fn write_hundred() {
-  write_log(List.filled_by(100, at => vanished(at + 1, 1s, if at < 95 { 39s } else { 1h })))
-  write_kills([96, 97, 98, 99, 100], nine + 1h)
-}
+import ./machine { ask_chance, refusal, with_machine, write_hundred, write_kills, write_log }
+import ./records { Ending, Reading, Record, header }
+import ./sample_logs { line_of, many_vanished, seen, vanished }
 
 test "the list of kills changes the advice" with scenarios {
   with_machine(() => {
@@ -34,15 +28,6 @@ test "the limits can be changed" with scenarios {
     for bad in ["--max-loss 101", "--max-stuck=-1", "--max-loss nan", "--within 0s"] {
       expect run_command("report log {bad}").exit_code == 2
     }
-  })
-}
-
-test "kills that fit nothing are pointed out" with scenarios {
-  with_machine(() => {
-    write_hundred()
-    write_file("killed", "pid,time\n96,2027-01-08T18:00:00Z\n")
-    expect run_command("report log --killed killed").stderr
-      == "too-long: no converter in the log fits 1 listed kill\n"
   })
 }
 
@@ -243,161 +228,6 @@ test "one sighting is enough to outlive a timeout, if it's in the same group" wi
     write_kills([7])
     ocr = copy run_command("report log --max-loss 5 --killed killed").stdout.cut_text("pdf").0
     expect ocr.contains(advice)
-  })
-}
-
-// Id 9 comes round again after three minutes, and 7 after an hour. Process 8 has two records.
-fn log_with_reused_ids() -> Text {
-  log_of([vanished(7, 500ms, 9.5s), vanished(9, 500ms, 9.5s), seen(8, [500ms, 20.5s])])
-    + line_of([seen(8, [20.5s, 30.5s])])
-    + line_of([vanished(9, 500ms, 9.5s, start: 3m)])
-    + line_of([vanished(7, 500ms, 9.5s, start: 1h)])
-}
-
-test "a list with no column called time is refused" with scenarios {
-  (list, hint) = each(
-    ("pid,timestamp\n7,2027-01-08T09:00:10Z\n", " (no field matches 'timestamp')"),
-    ("pid,Time\n7,2027-01-08T09:00:10Z\n", " (no field matches 'Time')"),
-    ("pid\n7\n", ""),
-    ("pid\n", ""),
-  )
-
-  with_machine(() => {
-    write_file("log", log_with_reused_ids())
-    write_file("k.csv", list)
-    for command in ["report log", "chance log ocr --age 5s --within 10s"] {
-      expect run_command("{command} --killed k.csv")
-        == refusal("k.csv: time: there's no column with this name{hint}, on line 1")
-    }
-  })
-}
-
-test "a list's columns can come in any order, among others" with scenarios {
-  with_machine(() => {
-    write_file("log", log_with_reused_ids())
-    write_file("k.csv", "time,document,pid\n2027-01-08T09:00:10Z,a.pdf,7\n")
-    expect run_command("chance log ocr --age 5s --within 10s --killed k.csv") == CommandResult {
-      stdout: "ocr, inputs of 1 MB to 10 MB: 60.0% within 10s (5 watched at this age)\n",
-    }
-  })
-}
-
-test "kills that fit several converters are pointed out, and apply to them all" with scenarios {
-  (rows, warning, counts, share) = each(
-    ("7,\n", "1 listed kill", "2 completed, 2 killed", "40.0%"),
-    ("7,\n7,\n", "2 listed kills", "2 completed, 2 killed", "40.0%"),
-    ("9,2027-01-08T09:00:10Z\n7,\n", "2 listed kills", "0 completed, 4 killed", "0%"),
-  )
-
-  stderr = "too-long: more than one converter in the log fits {warning}\n"
-  with_machine(() => {
-    write_file("log", log_with_reused_ids())
-    write_file("k.csv", "pid,time\n{rows}")
-    reported = run_command("report log --killed k.csv")
-    expect reported.exit_code == 0 and reported.stdout.contains(counts)
-    expect reported.stderr == stderr
-    expect run_command("chance log ocr --age 5s --within 10s --killed k.csv") == CommandResult {
-      stdout: "ocr, inputs of 1 MB to 10 MB: {share} within 10s (5 watched at this age)\n",
-      stderr,
-    }
-  })
-}
-
-test "the warning about kills that fit several follows the one about those that fit none"
-    with scenarios {
-  with_machine(() => {
-    write_file("log", log_with_reused_ids())
-    write_file("k.csv", "pid,time\n7,\n8,\n55,\n")
-    expect run_command("chance log ocr --age 5s --within 10s --killed k.csv") == CommandResult {
-      stdout: "ocr, inputs of 1 MB to 10 MB: 40.0% within 10s (5 watched at this age)\n",
-      stderr: "too-long: no converter in the log fits 1 listed kill\n"
-        + "too-long: more than one converter in the log fits 1 listed kill\n",
-    }
-  })
-}
-
-test "a kill's other converter may have another program and boot" with scenarios {
-  other = Record { ..vanished(8, 500ms, 9.5s), program: "xl", started: nine + 6h }
-  with_machine(() => {
-    write_file("log", log_with_reused_ids() + line_of([other], boot: "another"))
-    write_file("k.csv", "pid,time\n8,\n")
-    expect run_command("chance log ocr --age 5s --within 10s --killed k.csv") == CommandResult {
-      stdout: "ocr, inputs of 1 MB to 10 MB: 80.0% within 10s (5 watched at this age)\n",
-      stderr: "too-long: more than one converter in the log fits 1 listed kill\n",
-    }
-  })
-}
-
-// With so few ids and times, a kill often fits several converters, or just misses one.
-type FewPids = Int where 1 <= it <= 2
-type FiveMinutes = Int where 0 <= it <= 4
-
-data Row { pid: FewPids, time: FiveMinutes? }
-
-// It's found gone after five minutes, and has two records.
-data Run { pid: FewPids, start: FiveMinutes, is_ocr: Bool, is_large: Bool, is_first_boot: Bool }
-
-fn Run.lines(self, start_ticks: Size) -> Text {
-  first = Record {
-    ..seen(@pid, [1s, 1m], start: @start * 5m),
-    process: ProcessKey { pid: @pid, start_ticks },
-    program: if @is_ocr { "ocr" } else { "pdf" },
-    input_bytes: if @is_large { 2_000_000 } else { 500 },
-  }
-
-  second = Record { ..first, readings: [busy_at(1m)], ending: :exited(busy_at(5m)) }
-  boot = if @is_first_boot { "a" } else { "b" }
-  line_of([first], boot) + line_of([second], boot)
-}
-
-// Each run has a start tick of its own, so no two are the same converter.
-fn write_runs(runs: [Run]) {
-  write_file("log", "{header}\n" + List.filled_by(runs.size, at => runs[at].lines(at)).join(""))
-}
-
-fn Row.fits(self, run: Run) -> Bool {
-  if @pid != run.pid { return false }
-  time = @time else return true
-  run.start - 1 <= time <= run.start + 2
-}
-
-fn Row.line(self) -> Text {
-  time = @time else return "{@pid},\n"
-  "{@pid},{nine + time * 5m}\n"
-}
-
-fn write_rows(path: Str, rows: [Row]) {
-  write_file(path, "pid,time\n" + rows.map(row => row.line()).join(""))
-}
-
-fn warning_of(converters: Str, rows: Size) -> Text {
-  match rows {
-    0 => ""
-    1 => "too-long: {converters} in the log fits 1 listed kill\n"
-    else => "too-long: {converters} in the log fits {rows} listed kills\n"
-  }
-}
-
-test "every row of a list takes away just one completion, or is counted in a warning" (
-  runs: List<Run>,
-  rows: List<Row>,
-) with scenarios {
-  fitted = rows.map(row => runs.count(run => row.fits(run)))
-
-  with_machine(() => {
-    write_runs(runs)
-    write_rows("killed", rows)
-    result = run_command("report log --killed killed")
-    expect result.exit_code == 0
-    expect result.stderr
-      == warning_of("no converter", fitted.count(count => count == 0))
-        + warning_of("more than one converter", fitted.count(count => count > 1))
-
-    completed = result.stdout.lines().filter_map(text => {
-      (try text.cut_text(" completed, ").0.cut_text(": ").1).to_int()
-    })
-
-    expect completed.sum() == runs.count(run => not rows.any(row => row.fits(run)))
   })
 }
 
@@ -612,103 +442,6 @@ test "watch and chance take no floor" with scenarios {
     write_log(thirty_scans())
     for command in ["watch log scan2text --for 1s", "chance log scan2text --age 1s"] {
       expect run_command("{command} --at-least 90s").exit_code == 2
-    }
-  })
-}
-
-// In the log, twenty-four complete at 1.5s, and processes 200 to 205 are found gone at 61s.
-fn write_log_and_lists(own: Str, intake: Str) {
-  quick: Ending = :exited(Reading { age: 1.5s, processor: 1s })
-  write_log(
-    List.filled_by(24, at => seen(100 + at, [500ms, 1s], quick)) + many_vanished(200, [(6, 1m)])
-  )
-  write_file("own.csv", own)
-  write_file("intake.csv", intake)
-}
-
-const both_lists = "--killed own.csv --killed intake.csv"
-const own_list = "pid,time\n200,2027-01-08T09:01:01Z\n201,\n202,2027-01-08T10:01:01+01:00\n"
-
-const intake_list =
-  "time,reason,pid\n2027-01-08T09:01:01Z,hung,203\n,hung,204\n2027-01-08T09:01:01Z,hung,205\n"
-
-test "a report counts the kills of two lists, each with its own header" with scenarios {
-  with_machine(() => {
-    write_log_and_lists(own_list, intake_list)
-    expect run_command("report log --max-stuck 25 {both_lists}") == CommandResult {
-      stdout: """
-        ocr, inputs of 1 MB to 10 MB
-        30 converters: 24 completed, 6 killed, 0 left running.
-        The evidence covers ages 500ms to 1m1s. Shares are of the converters that reach 500ms.
-
-                         Still                        Completes  Completions   Processor
-         Age  Watched  running                        within 1m         lost  time saved
-          1s       30     100%  ####################      80.0%        80.0%       95.9%
-          2s        6    20.0%  ####                          ?           0%       94.3%  <- give up
-          5s        6    20.0%  ####                          ?           0%       89.4%
-         10s        6    20.0%  ####                          ?           0%       81.3%
-         20s        6    20.0%  ####                          ?           0%       65.0%
-         30s        6    20.0%  ####                          ?           0%       48.8%
-          1m        6    20.0%  ####                          ?           0%          0%
-        1m1s        6    20.0%  ####                                                      <- evidence ends
-
-        Give up after 2s. That loses the completions of 0% of documents.
-        It saves 94.3% of the processor time up to age 1m1s, or 11.6s a document.
-        Another 20.0% are still running at 1m1s. If they would have completed, they're lost too.
-
-        """,
-    }
-  })
-}
-
-test "lists may share a kill, or have none" with scenarios {
-  with_machine(() => {
-    write_log_and_lists(own_list, "time,pid\n,201\n,203\n,204\n")
-    write_file("new.csv", "pid,time\n")
-    expect ask_chance("--age 10s --within 51s {both_lists} --killed new.csv")
-      == "16.7% within 51s (6 watched at this age)\n"
-  })
-}
-
-test "a warning counts the rows of every list" with scenarios {
-  with_machine(() => {
-    write_log_and_lists("pid,time\n200,\n900,\n", "pid,time\n901,\n201,\n902,\n")
-    expect run_command("running log --overdue {both_lists}")
-      == CommandResult { stderr: "too-long: no converter in the log fits 3 listed kills\n" }
-  })
-}
-
-test "a list that can't be used is refused by name, wherever it comes" with scenarios {
-  command = each("report log", "chance log ocr --age 10s", "running log")
-  (bad, reason) = each(
-    ("missing.csv", "no such file or folder"),
-    ("own.csv", "time: there's no column with this name (no field matches 'when'), on line 1"),
-  )
-
-  lists = each("{bad} --killed intake.csv", "intake.csv --killed {bad}")
-  with_machine(() => {
-    write_log_and_lists("pid,when\n200,\n", intake_list)
-    expect run_command("{command} --killed {lists}") == refusal("{bad}: {reason}")
-  })
-}
-
-type ListNumber = Int where 0 <= it <= 3
-
-test "however the kills are split among lists, the answer is that for one list of them all" (
-  runs: List<Run>,
-  placed: List<(Row, ListNumber)>,
-) with scenarios {
-  with_machine(() => {
-    write_runs(runs)
-    write_rows("all", placed.map(((row, _)) => row))
-    var options = ""
-    for number, rows in placed.group_by(((_, number)) => number) {
-      write_rows("list{number}", rows.map(((row, _)) => row))
-      options.add(" --killed list{number}")
-    }
-
-    for command in ["report log", "chance log ocr --age 1m --within 4m", "running log"] {
-      expect run_command("{command}{options}") == run_command("{command} --killed all")
     }
   })
 }

@@ -45,3 +45,11 @@ pub fn line_of(take records: List<Record>, boot: Str = "earlier") -> Text {
 }
 
 pub fn log_of(take records: List<Record>) -> Text { "{header}\n{line_of(records)}" }
+
+// Id 9 comes round again after three minutes, and 7 after an hour. Process 8 has two records.
+pub fn log_with_reused_ids() -> Text {
+  log_of([vanished(7, 500ms, 9.5s), vanished(9, 500ms, 9.5s), seen(8, [500ms, 20.5s])])
+    + line_of([seen(8, [20.5s, 30.5s])])
+    + line_of([vanished(9, 500ms, 9.5s, start: 3m)])
+    + line_of([vanished(7, 500ms, 9.5s, start: 1h)])
+}
