@@ -1,6 +1,6 @@
 // What `--at-least` accepts, and what it does to a report.
 
-import server/scenarios { CommandResult, run_command }
+import server/scenarios { CommandResult, run_command, write_file }
 import ./machine { with_machine, write_kills, write_log }
 import ./records { Record }
 import ./sample_logs { many_vanished }
@@ -179,6 +179,32 @@ test "the timeout that was replaced comes after the line about those still runni
       Without --at-least it would be 5s.
 
       """
+  })
+}
+
+test "a floor beyond the age at which converters are killed leaves no timeout" with scenarios {
+  with_machine(() => {
+    write_log(many_vanished(100, [(20, 14.5s)]) + many_vanished(200, [(5, 59.5s)]))
+    write_file("k.csv", "pid,time\n200,\n201,\n202,\n203,\n204,\n")
+    expect run_command("report log --killed k.csv --max-stuck 25 --at-least 90s") == CommandResult {
+      stdout: """
+        ocr, inputs of 1 MB to 10 MB
+        25 converters: 20 completed, 5 killed, 0 left running.
+        The evidence covers ages 500ms to 1m. Shares are of the converters that reach 500ms.
+
+                        Still                        Completes  Completions   Processor
+        Age  Watched  running                        within 1m         lost  time saved
+        10s       25     100%  ####################          ?        80.0%       58.7%
+        20s        5    20.0%  ####                          ?           0%       34.3%
+        30s        5    20.0%  ####                          ?           0%       25.7%
+         1m        5    20.0%  ####                          ?           0%          0%
+         1m        5    20.0%  ####                                                      <- evidence ends
+
+        No timeout is recommended: the evidence doesn't show what giving up after 1m30s would lose.
+        Without --at-least it would be 20s.
+
+        """,
+    }
   })
 }
 

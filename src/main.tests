@@ -5,7 +5,7 @@
 import server/scenarios { CommandResult, run_command, write_file }
 import ./machine { refusal, with_machine, write_hundred }
 import ./records { header }
-import ./sample_logs { line_of, seen, vanished }
+import ./sample_logs { line_of, log_of, seen, vanished }
 
 // The other tests' logs come from today's encoder, so they wouldn't notice a change of format.
 test "a log's literal text is read, with each kind of ending" with scenarios {
@@ -58,6 +58,14 @@ test "files that can't be used are refused" with scenarios {
     write_file("log", "{header}\n{line_of([vanished(1, 1s, 9s)]).repeat(2)}")
     expect run_command("report log")
       == refusal("log, line 3: process 1 is repeated or out of order")
+  })
+}
+
+test "a log that covers some ages of a converter twice is refused" with scenarios {
+  with_machine(() => {
+    write_file("log", log_of([seen(7, [500ms, 30.5s])]) + line_of([seen(7, [20.5s, 40.5s])]))
+    expect run_command("report log")
+      == refusal("log, line 3: process 7 is repeated or out of order")
   })
 }
 

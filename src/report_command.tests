@@ -1,9 +1,9 @@
 // What `report` prints for a log.
 
-import server/scenarios { run_command }
+import server/scenarios { CommandResult, run_command, write_file }
 import ./machine { with_machine, write_hundred, write_kills, write_log }
 import ./records { Record }
-import ./sample_logs { many_vanished, seen, vanished }
+import ./sample_logs { log_with_a_gap, many_vanished, seen, vanished }
 
 // Twenty complete at 40.5s, and process 7 is last seen alive at this age.
 fn twenty_and_one(last_alive: Duration) -> List<Record> {
@@ -44,6 +44,35 @@ test "the limits can be changed" with scenarios {
   })
 }
 
+test "it says when ages are left out, or a group has no curve" with scenarios {
+  with_machine(() => {
+    write_file("log", log_with_a_gap())
+    expect run_command("report log") == CommandResult {
+      stdout: """
+        ocr, inputs of 1 MB to 10 MB
+        4 converters: 3 completed, 0 killed, 1 left running.
+        The evidence covers ages 500ms to 40.5s. Shares are of the converters that reach 500ms.
+        Other ages were watched too, but a gap separates them from these.
+
+                          Still                        Completes  Completions   Processor
+          Age  Watched  running                        within 1m         lost  time saved
+          10s        3     100%  ####################          ?        66.7%       61.6%
+          20s        2    66.7%  ##############                ?        33.3%       34.2%
+          30s        1    33.3%  #######                       ?           0%       14.4%
+        40.5s        1    33.3%  #######                                                   <- evidence ends
+
+        No timeout is recommended: it takes 20 completions, and the curve has 2.
+
+
+        xl2pdf, inputs of 1 MB to 10 MB
+        1 converter: 0 completed, 0 killed, 1 left running.
+        No timeout is recommended: none was watched for long enough.
+
+        """,
+    }
+  })
+}
+
 test "the curve doesn't plunge where converters are killed" with scenarios {
   records = [
     vanished(1, 500ms, 14.5s),
@@ -71,6 +100,28 @@ test "the curve doesn't plunge where converters are killed" with scenarios {
       No timeout is recommended: it takes 20 completions, and the curve has 2.
 
       """
+  })
+}
+
+test "a timeout that would save too little isn't recommended" with scenarios {
+  with_machine(() => {
+    write_log(many_vanished(100, [(20, 54.5s)]) + [vanished(200, 500ms, 61.5s)])
+    expect run_command("report log --max-loss 5") == CommandResult {
+      stdout: """
+        ocr, inputs of 1 MB to 10 MB
+        21 converters: 21 completed, 0 killed, 0 left running.
+        The evidence covers ages 500ms to 1m2s. Shares are of the converters that reach 500ms.
+
+                         Still                        Completes  Completions   Processor
+         Age  Watched  running                        within 1m         lost  time saved
+         30s       21     100%  ####################       100%         100%       45.7%
+          1m        1     4.8%  #                          100%         4.8%        0.1%
+        1m2s        1       0%                                                            <- evidence ends
+
+        No timeout is recommended: each safe one would lose a larger share than it saves.
+
+        """,
+    }
   })
 }
 

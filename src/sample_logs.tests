@@ -53,3 +53,14 @@ pub fn log_with_reused_ids() -> Text {
     + line_of([vanished(9, 500ms, 9.5s, start: 3m)])
     + line_of([vanished(7, 500ms, 9.5s, start: 1h)])
 }
+
+// Three are watched in their first minute, and one only after an hour. An xl2pdf is seen just once.
+pub fn log_with_a_gap() -> Text {
+  log_of([
+    vanished(1, 500ms, 9.5s),
+    vanished(2, 500ms, 24.5s),
+    seen(3, [500ms, 40.5s]),
+    vanished(4, 1h, 1h + 99s),
+    seen(5, [7s], program: "xl2pdf"),
+  ])
+}

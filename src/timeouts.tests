@@ -81,6 +81,11 @@ test "converters that hang asleep are given up on, since that loses nothing" {
   expect advice_for(completed(195, 45s) + asleep) == "60s"
 }
 
+test "so are those of a group that uses no processor time at all" {
+  stretches = completed(195, 45s) + left_running(5, 3h)
+  expect advice_for(stretches.map(stretch => Stretch { ..stretch, processor: 0s })) == "60s"
+}
+
 // When every life is seen from its start, the loss can be counted with no curve at all.
 test "a recommended timeout would have lost no more of these very converters than was allowed" (
   lives: List<u8>,

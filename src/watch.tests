@@ -8,7 +8,7 @@ import unix { FakeProcess }
 import ./curves { certain, chance_of_completing }
 import ./groups { History }
 import ./kills { Kills }
-import ./machine { with_machine }
+import ./machine { refusal, with_machine }
 import ./records { Pid, header }
 import ./sample_processes { process, stat_text }
 
@@ -130,9 +130,11 @@ test "an empty or torn log is added to, and any other file is left alone" with s
     expect run_command("watch log ocr --for 2s").exit_code == 0
     expect counts() == "1 converter: 0 completed, 0 killed, 1 left running."
 
-    write_file("ledger", "not a log")
-    expect run_command("watch ledger ocr").exit_code == 1
-    expect read_file("ledger") == "not a log"
+    ledger = each("not a log", "date,client,amount\n2027-01-08,a,5\n")
+    write_file("ledger", ledger)
+    expect run_command("watch ledger ocr {each("", "--for 1s")}")
+      == refusal("ledger isn't a log that too-long wrote")
+    expect read_file("ledger") == ledger
   })
 }
 
