@@ -6,8 +6,6 @@ running. An argument sets the number of converters.
 """
 
 import collections
-import datetime
-import json
 import math
 import os
 import random
@@ -15,11 +13,12 @@ import re
 import subprocess
 import sys
 
+from logs import batch, clock, record, write_log
+
 PROGRAM = os.environ["PROGRAM"]
 COUNT = int(sys.argv[1]) if len(sys.argv) > 1 else 200_000
 HUNG_SHARE, HUNG_SECONDS, MEAN_SECONDS = 0.02, 2 * 3600, 40
 AGES = {"10s": 10, "20s": 20, "30s": 30, "1m": 60, "2m": 120, "5m": 300, "1h": 3600}
-BOOT = datetime.datetime(2027, 1, 8, 12, tzinfo=datetime.timezone.utc)
 random.seed(1)
 
 # Its times are in seconds since boot. The ending is the log's word for how it was found.
@@ -30,14 +29,6 @@ def start_of(number):
     return round(number * 13 + random.random(), 2)
 
 
-def clock(seconds):
-    return (BOOT + datetime.timedelta(seconds=seconds)).isoformat()
-
-
-def reading(age):
-    return {"age": round(age, 3), "processor": round(age, 3)}
-
-
 # Each batch has a minute, in which there's a sample every second.
 def write_files(converters, kills):
     batches = collections.defaultdict(list)
@@ -46,20 +37,13 @@ def write_files(converters, kills):
             first, last = max(minute * 60, math.ceil(start)), min(minute * 60 + 60, math.floor(end))
             if minute // 60 % 2 == 1 or first > last:
                 continue
-            runs_on = last == minute * 60 + 60
-            batches[minute].append({
-                "process": {"pid": pid, "start_ticks": round(start * 100)},
-                "started": clock(start),
-                "program": "ocr",
-                "input_bytes": 2_000_000,
-                "readings": [reading(second - start) for second in sorted({first, last})],
-                "ending": "running" if runs_on else {ending: reading(last + 1 - start)},
-            })
+            ages = [second - start for second in sorted({first, last})]
+            ended = None if last == minute * 60 + 60 else last + 1 - start
+            batches[minute].append(
+                record(pid, "ocr", 2_000_000, ages, ended, ending, start, cores=1)
+            )
 
-    with open("log", "w") as log:
-        log.write("too-long log 1\n")
-        for minute in sorted(batches):
-            log.write(json.dumps({"boot": "b", "records": batches[minute]}) + "\n")
+    write_log("log", (batch(batches[minute]) for minute in sorted(batches)))
     with open("killed.csv", "w") as listed:
         listed.write("\n".join(kills) + "\n")
 

@@ -1,43 +1,31 @@
 #!/usr/bin/env python3
 """Checks that a report's work follows the number of records, whatever the log's shape."""
 
-import json
 import os
 import resource
 import subprocess
+
+from logs import batch, record, write_log
 
 PROGRAM = os.environ["PROGRAM"]
 COUNT = 200_000
 
 
-def record(pid, first, last, ending="exited", program="ocr"):
-    def reading(age):
-        return {"age": round(age, 3), "processor": 0}
-
-    return {
-        "process": {"pid": pid, "start_ticks": 0},
-        "started": "2027-01-08T12:00:00Z",
-        "program": program,
-        "readings": [reading(first), reading(last)],
-        "ending": {"exited": reading(last + 1)} if ending == "exited" else ending,
-    }
-
-
 def quick(number, program="ocr"):
-    return record(2 + number, 0, 1 + number / 1000, program=program)
+    last = 1 + number / 1000
+    return record(2 + number, program, None, [0, last], ended=last + 1)
 
 
 def glimpse(number):
     """A converter that hangs is watched for half of each minute."""
-    return record(1, 3600 + number * 60, 3630 + number * 60, "running")
+    return record(1, "ocr", None, [3600 + number * 60, 3630 + number * 60])
 
 
 def processor_seconds(make, per_line=100, boot=lambda line: "b"):
-    with open("log", "w") as log:
-        log.write("too-long log 1\n")
-        for line, first in enumerate(range(0, COUNT, per_line)):
-            records = [make(number) for number in range(first, first + per_line)]
-            log.write(json.dumps({"boot": boot(line), "records": records}) + "\n")
+    write_log("log", (
+        batch(map(make, range(first, first + per_line)), boot(line))
+        for line, first in enumerate(range(0, COUNT, per_line))
+    ))
 
     before = resource.getrusage(resource.RUSAGE_CHILDREN).ru_utime
     run = subprocess.run([PROGRAM, "report", "log"], check=True, capture_output=True)

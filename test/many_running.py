@@ -4,13 +4,14 @@
 An argument sets the number of converters in the log.
 """
 
-import json
 import os
 import random
 import resource
 import shutil
 import subprocess
 import sys
+
+from logs import batch, record, write_log
 
 PROGRAM = os.environ["PROGRAM"]
 NAME = f"many-{os.getpid()}"
@@ -19,35 +20,25 @@ RUNNING = 1000
 random.seed(1)
 
 
-def record(pid, first, last, exits=True):
-    def reading(age):
-        return {"age": round(age, 6), "processor": 0}
-
-    return {
-        "process": {"pid": pid, "start_ticks": 0},
-        "started": "2027-01-08T12:00:00Z",
-        "program": NAME,
-        "input_bytes": 5,
-        "readings": [reading(first), reading(last)],
-        "ending": {"exited": reading(last + 1)} if exits else "running",
-    }
+def watched(pid, first, last, exits=True):
+    return record(pid, NAME, 5, [first, last], ended=last + 1 if exits else None)
 
 
 def spread(pid):
     hangs = pid % 50 == 0
-    return record(pid, 0, 7200 if hangs else 0.1 + random.expovariate(1 / 40), not hangs)
+    return watched(pid, 0, 7200 if hangs else 0.1 + random.expovariate(1 / 40), not hangs)
 
 
 def on_a_boundary(pid):
     """Just 99.9% complete, and none as young as those that are running."""
     hangs = pid % 1000 == 0
-    return record(pid, 0, 7200 if hangs else random.uniform(600, 1200), not hangs)
+    return watched(pid, 0, 7200 if hangs else random.uniform(600, 1200), not hangs)
 
 
 def glimpsed(pid):
     """The curve falls so far that its rounding shows."""
     first = random.uniform(0, 600)
-    return record(pid, first, first + 1)
+    return watched(pid, first, first + 1)
 
 
 def processor_seconds(*arguments):
@@ -57,11 +48,8 @@ def processor_seconds(*arguments):
 
 
 def check(make, within):
-    with open("log", "w") as log:
-        log.write("too-long log 1\n")
-        for first in range(1, COUNT + 1, 100):
-            records = [make(pid) for pid in range(first, first + 100)]
-            log.write(json.dumps({"boot": "b", "records": records}) + "\n")
+    firsts = range(1, COUNT + 1, 100)
+    write_log("log", (batch(map(make, range(first, first + 100))) for first in firsts))
 
     report, _ = processor_seconds("report", "log", "--within", within)
     running, table = processor_seconds("running", "log", "--within", within)

@@ -1,12 +1,13 @@
 #!/usr/bin/env python3
 """Checks that `running` and `watch` find a real converter's document, and not just its settings."""
 
-import json
 import os
 import re
 import signal
 import subprocess
 import time
+
+from logs import batch, hundred, logged_sizes, write_log
 
 PROGRAM = os.environ["PROGRAM"]
 NAME = f"ocr-{os.getpid()}"
@@ -69,25 +70,6 @@ def set_up(folder):
     os.chmod(f"{folder}/{NAME}", 0o755)
 
 
-def write_log():
-    """In each group, 95 complete and five are still running much later."""
-    records = []
-    for size, lifetime in [(CONFIG, 1.5), (DOC, 40)]:
-        for number in range(100):
-            last = {"age": lifetime if number < 95 else lifetime * 10, "processor": 0}
-            records.append({
-                "process": {"pid": 10_000_000 + len(records), "start_ticks": 0},
-                "started": "2027-01-08T09:00:00Z",
-                "program": NAME,
-                "input_bytes": size,
-                "readings": [{"age": 0.01, "processor": 0}, {**last, "age": last["age"] - 0.1}],
-                "ending": {"exited": last} if number < 95 else "running",
-            })
-
-    with open("demo.log", "w") as log:
-        log.write("too-long log 1\n" + json.dumps({"boot": "earlier", "records": records}) + "\n")
-
-
 def start(folder, command, first):
     # Bash runs the last command in its own process.
     started.append(subprocess.Popen(
@@ -110,9 +92,7 @@ def check():
     shown = {int(row[0]): [row[2], *row[6:]] for row in rows}
 
     subprocess.run([PROGRAM, "watch", "seen.log", NAME, "--for", "100ms"], check=True)
-    with open("seen.log") as log:
-        records = [record for line in list(log)[1:] for record in json.loads(line)["records"]]
-    logged = {record["process"]["pid"]: record.get("input_bytes") for record in records}
+    logged = logged_sizes("seen.log")
 
     wrong = [
         f"{command} ({first}): shown as {shown[pid]} and logged as {logged[pid]}, not {size}"
@@ -122,7 +102,9 @@ def check():
     assert not wrong, f"{len(wrong)} of {len(CASES)} are wrong:\n" + "\n".join(wrong)
 
 
-write_log()
+quick = hundred(10_000_000, NAME, CONFIG)
+slow = hundred(10_000_100, NAME, DOC, completed_at=40, running_at=400)
+write_log("demo.log", [batch(quick + slow)])
 try:
     check()
 finally:

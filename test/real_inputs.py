@@ -2,9 +2,10 @@
 """Gives real processes a document in each way, beside each kind of output, and checks its size."""
 
 import itertools
-import json
 import os
 import subprocess
+
+from logs import logged_sizes
 
 NAME = f"ocr-{os.getpid()}"
 SMALL, LARGE, OBSERVERS = 5, 20_000_000, 30_000_000
@@ -76,9 +77,7 @@ def check():
         shell=True, check=True, cwd="observer",
     )
 
-    with open("observer/log") as log:
-        records = [record for line in list(log)[1:] for record in json.loads(line)["records"]]
-    sizes = {record["process"]["pid"]: record.get("input_bytes") for record in records}
+    sizes = logged_sizes("observer/log")
     wrong = [
         f"{command}: {sizes[pid]}, not {size}"
         for (pid, command), size in expected.items() if sizes[pid] != size

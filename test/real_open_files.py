@@ -2,9 +2,10 @@
 """Tries each way for a real converter to name, open and come by a file, and checks if it counts."""
 
 import itertools
-import json
 import os
 import subprocess
+
+from logs import logged_sizes
 
 NAME = f"ocr-{os.getpid()}"
 CONFIG, DOC, FONTS = 300, 5000, 9000
@@ -86,9 +87,7 @@ def check():
         assert converter.stdout.readline()
 
     subprocess.run([os.environ["PROGRAM"], "watch", "log", NAME, "--for", "10ms"], check=True)
-    with open("log") as log:
-        records = [record for line in list(log)[1:] for record in json.loads(line)["records"]]
-    logged = {record["process"]["pid"]: record.get("input_bytes") for record in records}
+    logged = logged_sizes("log")
     wrong = [
         f"{case}: {logged[pid]}, not {size}" for case, pid, size in expected if logged[pid] != size
     ]

@@ -4,12 +4,13 @@
 An argument sets the seed.
 """
 
-import json
 import os
 import random
 import shutil
 import subprocess
 import sys
+
+from logs import logged_sizes
 
 NAME = f"ocr-{os.getpid()}"
 TOP = os.path.realpath("top")
@@ -67,9 +68,7 @@ def check():
     assert sum(size is not None for *_, size in expected) > COUNT / 10, "too few lead to a file"
 
     subprocess.run([os.environ["PROGRAM"], "watch", "log", NAME, "--for", "10ms"], check=True)
-    with open("log") as log:
-        records = [record for line in list(log)[1:] for record in json.loads(line)["records"]]
-    logged = {record["process"]["pid"]: record.get("input_bytes") for record in records}
+    logged = logged_sizes("log")
     wrong = [
         f"{path[-200:]} from {folder}: {logged[pid]}, not {size}"
         for folder, path, pid, size in expected if logged[pid] != size

@@ -2,12 +2,13 @@
 """Watches real processes with the built program, and checks what it records of each."""
 
 import datetime
-import json
 import os
 import signal
 import subprocess
 import sys
 import time
+
+from logs import read_records
 
 PROGRAM = os.environ["PROGRAM"]
 NAME = f"convert-statements-{os.getpid()}"  # This is longer than the kernel's name for a process.
@@ -106,8 +107,7 @@ def check():
     observer.terminate()
     assert observer.wait() == 0
 
-    with open("log") as log:
-        records = [record for line in list(log)[1:] for record in json.loads(line)["records"]]
+    records = read_records("log")
     first = {record["process"]["pid"]: record for record in reversed(records)}
     last = {record["process"]["pid"]: record for record in records}
 

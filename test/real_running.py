@@ -2,12 +2,13 @@
 """Shows real processes with the built program, and kills the overdue as README.md says."""
 
 import itertools
-import json
 import os
 import re
 import signal
 import subprocess
 import time
+
+from logs import batch, hundred, record, write_log
 
 PROGRAM = os.environ["PROGRAM"]
 CONV, HELPER = f"conv-{os.getpid()}", f"helper-{os.getpid()}"
@@ -23,32 +24,14 @@ read -t 120
 started = []
 
 
-def record(pid, program, input_bytes, alive_until=1, exits=False, start_ticks=0):
-    def reading(age):
-        return {"age": age, "processor": 0}
-
-    return {
-        "process": {"pid": pid, "start_ticks": start_ticks},
-        "started": "2027-01-08T09:00:00Z",
-        "program": program,
-        "input_bytes": input_bytes,
-        "readings": [reading(0.01), reading(alive_until)],
-        "ending": {"exited": reading(1.5)} if exits else "running",
-    }
-
-
-def write_log(*more_batches):
-    """In each group, 95 complete at 1.5s and five are still running at 6s, so the timeout is 2s."""
-    records = []
-    for program, size in [(CONV, 2_000_000), (CONV, None), (HELPER, 2_000_000)]:
-        for number in range(100):
-            pid = 10_000_000 + len(records)
-            records.append(record(pid, program, size, 1 if number < 95 else 6, exits=number < 95))
-
-    with open("demo.log", "w") as log:
-        log.write("too-long log 1\n")
-        for batch in [{"boot": "earlier", "records": records}, *more_batches]:
-            log.write(json.dumps(batch) + "\n")
+def write_usual_log(*more_batches):
+    """Each group's timeout is 2s."""
+    records = (
+        hundred(10_000_000, CONV, 2_000_000)
+        + hundred(10_000_100, CONV, None)
+        + hundred(10_000_200, HELPER, 2_000_000)
+    )
+    write_log("demo.log", [batch(records), *more_batches])
 
 
 def write_document(path, size):
@@ -150,8 +133,8 @@ def check_logged():
     with open("/proc/sys/kernel/random/boot_id") as file:
         boot, start = file.read().strip(), int(stat(pid)[19])
 
-    def log_as(boot, start):
-        write_log({"boot": boot, "records": [record(pid, CONV, 2_000_000, start_ticks=start)]})
+    def log_as(boot, ticks):
+        write_usual_log(batch([record(pid, CONV, 2_000_000, [0.01, 1], start=ticks / 100)], boot))
 
     log_as(boot, start)
     [row], _ = table()
@@ -259,14 +242,13 @@ def check_any_arguments():
 
 def check_floor():
     """390 completed at 1.5s, and ten were killed at 30s."""
-    records = [record(10_000_000 + number, CONV, 2_000_000, exits=True) for number in range(400)]
+    quick, killed = range(10_000_000, 10_000_390), range(10_000_390, 10_000_400)
+    write_log("demo.log", [
+        batch(record(pid, CONV, 2_000_000, [0.01, 1], ended=1.5) for pid in quick),
+        batch(record(pid, CONV, 2_000_000, [0.01, 29.5], ended=30) for pid in killed),
+    ])
     with open("ten.csv", "w") as kills:
-        kills.write("pid,time\n")
-        for killed in records[390:]:
-            killed["readings"][-1]["age"], killed["ending"]["exited"]["age"] = 29.5, 30
-            kills.write(f"{killed['process']['pid']},\n")
-    with open("demo.log", "w") as log:
-        log.write("too-long log 1\n" + json.dumps({"boot": "earlier", "records": records}) + "\n")
+        kills.write("pid,time\n" + "".join(f"{pid},\n" for pid in killed))
 
     def timeouts(*options):
         return [(int(row[0]), *row[6:]) for row in table("--killed", "ten.csv", *options)[0]]
@@ -302,7 +284,7 @@ for check in [
     check_groups, check_workers, check_logged, check_script, check_help_and_lists,
     check_any_arguments, check_floor,
 ]:
-    write_log()
+    write_usual_log()
     try:
         check()
     finally:
