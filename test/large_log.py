@@ -7,15 +7,13 @@ running. An argument sets the number of converters.
 
 import collections
 import math
-import os
 import random
 import re
-import subprocess
 import sys
 
+from harness import run
 from logs import batch, clock, record, write_log
 
-PROGRAM = os.environ["PROGRAM"]
 COUNT = int(sys.argv[1]) if len(sys.argv) > 1 else 200_000
 HUNG_SHARE, HUNG_SECONDS, MEAN_SECONDS = 0.02, 2 * 3600, 40
 AGES = {"10s": 10, "20s": 20, "30s": 30, "1m": 60, "2m": 120, "5m": 300, "1h": 3600}
@@ -46,10 +44,6 @@ def write_files(converters, kills):
     write_log("log", (batch(batches[minute]) for minute in sorted(batches)))
     with open("killed.csv", "w") as listed:
         listed.write("\n".join(kills) + "\n")
-
-
-def run(*arguments):
-    return subprocess.check_output([PROGRAM, *arguments], text=True)
 
 
 def shares_in(text):

@@ -1,13 +1,9 @@
 #!/usr/bin/env python3
 """Checks that a report's work follows the number of records, whatever the log's shape."""
 
-import os
-import resource
-import subprocess
-
+from harness import run_timed
 from logs import batch, record, write_log
 
-PROGRAM = os.environ["PROGRAM"]
 COUNT = 200_000
 
 
@@ -26,11 +22,8 @@ def processor_seconds(make, per_line=100, boot=lambda line: "b"):
         batch(map(make, range(first, first + per_line)), boot(line))
         for line, first in enumerate(range(0, COUNT, per_line))
     ))
-
-    before = resource.getrusage(resource.RUSAGE_CHILDREN).ru_utime
-    run = subprocess.run([PROGRAM, "report", "log"], check=True, capture_output=True)
-    assert run.stdout and not run.stderr, run.stderr
-    return resource.getrusage(resource.RUSAGE_CHILDREN).ru_utime - before
+    seconds, _ = run_timed("report", "log")
+    return seconds
 
 
 usual = processor_seconds(quick)

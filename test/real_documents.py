@@ -2,15 +2,14 @@
 """Checks that `running` and `watch` find a real converter's document, and not just its settings."""
 
 import os
-import re
-import signal
-import subprocess
 import time
 
+from harness import (
+    NAME, check_cases, cleaning_up, run, running_table, start_converter, wait_until_ready,
+    write_converter, write_document,
+)
 from logs import batch, hundred, logged_sizes, write_log
 
-PROGRAM = os.environ["PROGRAM"]
-NAME = f"ocr-{os.getpid()}"
 CONFIG, DOC, FAR_DOC = 300, 2_000_000, 20_000_000
 
 # The group and the timeout that `running` shows for each size, at the age of 3s.
@@ -20,13 +19,6 @@ SHOWN = {
     DOC: ["inputs of 1 MB to 10 MB", "1m"],
     FAR_DOC: ["inputs of 10 MB to 100 MB", "none"],
 }
-
-# It runs $FIRST, says so, and then waits for a line that never comes.
-CONVERTER = """#!/bin/bash
-eval "$FIRST"
-echo
-read -t 120
-"""
 
 ODD_NAME = r"$'M\xfcller\n'"  # Bash spells out a newline, and a byte that isn't UTF-8.
 OPEN_LAST = 'exec 3< "${@: -1}"'
@@ -48,12 +40,6 @@ CASES = [
     ("./ocr doc ocr.conf", OPEN_LAST, DOC),
     (": > empty; ./ocr empty", OPEN_LAST, None),
 ]
-started = []
-
-
-def write(path, size):
-    with open(path, "wb") as file:
-        file.truncate(size)
 
 
 def set_up(folder):
@@ -64,50 +50,30 @@ def set_up(folder):
         ("ocr.conf", CONFIG), ("sub/ocr.conf", CONFIG), ("doc", DOC), ("far/doc", FAR_DOC),
         ("fonts.dat", FAR_DOC),
     ]:
-        write(f"{folder}/{path}", size)
-    with open(f"{folder}/{NAME}", "w") as script:
-        script.write(CONVERTER)
-    os.chmod(f"{folder}/{NAME}", 0o755)
-
-
-def start(folder, command, first):
-    # Bash runs the last command in its own process.
-    started.append(subprocess.Popen(
-        ["bash", "-c", command.replace("./ocr ", f"./{NAME} ")],
-        cwd=folder, env={**os.environ, "FIRST": first},
-        stdin=subprocess.PIPE, stdout=subprocess.PIPE, start_new_session=True,
-    ))
+        write_document(f"{folder}/{path}", size)
+    write_converter(f"{folder}/{NAME}")
 
 
 def check():
-    for number, (command, first, _) in enumerate(CASES):
+    cases = []
+    for number, (command, first, size) in enumerate(CASES):
         set_up(f"case{number}")
-        start(f"case{number}", command, first)
+        converter = start_converter(command.replace("./ocr ", f"./{NAME} "), first, f"case{number}")
+        cases.append((f"{command} ({first})", converter, size))
     time.sleep(3)
-    for converter in started:
-        assert converter.stdout.readline()
+    for _, converter, _ in cases:
+        wait_until_ready(converter)
 
-    table = subprocess.check_output([PROGRAM, "running", "demo.log"], text=True)
-    rows = [re.split(r"  +", line.strip()) for line in table.splitlines()[1:-2]]
+    rows, _ = running_table("demo.log")
     shown = {int(row[0]): [row[2], *row[6:]] for row in rows}
+    check_cases([(case, converter, SHOWN[size]) for case, converter, size in cases], shown)
 
-    subprocess.run([PROGRAM, "watch", "seen.log", NAME, "--for", "100ms"], check=True)
-    logged = logged_sizes("seen.log")
-
-    wrong = [
-        f"{command} ({first}): shown as {shown[pid]} and logged as {logged[pid]}, not {size}"
-        for pid, (command, first, size) in zip((each.pid for each in started), CASES)
-        if (shown[pid], logged[pid]) != (SHOWN[size], size)
-    ]
-    assert not wrong, f"{len(wrong)} of {len(CASES)} are wrong:\n" + "\n".join(wrong)
+    run("watch", "seen.log", NAME, "--for", "100ms")
+    check_cases(cases, logged_sizes("seen.log"))
 
 
 quick = hundred(10_000_000, NAME, CONFIG)
 slow = hundred(10_000_100, NAME, DOC, completed_at=40, running_at=400)
 write_log("demo.log", [batch(quick + slow)])
-try:
+with cleaning_up():
     check()
-finally:
-    for process in started:
-        os.killpg(process.pid, signal.SIGKILL)
-        process.wait()

@@ -5,17 +5,13 @@ import itertools
 import os
 import subprocess
 
+from harness import (
+    NAME, check_cases, cleaning_up, start_converter, wait_until_ready, write_converter,
+    write_document,
+)
 from logs import logged_sizes
 
-NAME = f"ocr-{os.getpid()}"
 SMALL, LARGE, OBSERVERS = 5, 20_000_000, 30_000_000
-
-# It runs its first argument at once, says so, and then waits for a line that never comes.
-CONVERTER = """#!/bin/bash
-eval "$1"
-echo >&9
-read -t 120 -u 8
-"""
 
 # Each has the converter's words, and the size that should be recorded.
 INPUTS = [
@@ -43,57 +39,29 @@ OUTPUTS = [
     ("echo an earlier document > OUT", "", "/dev/stdout >> OUT"),
     ("echo an earlier message > OUT", "", "--log=/dev/stderr 2>> OUT"),
 ]
-started = []
-
-
-def write(path, size):
-    with open(path, "wb") as file:
-        file.write(bytes(size))
-
-
-def convert(document, output):
-    before, first, words = (part.replace("OUT", f"out{len(started)}") for part in output)
-    subprocess.run(before, shell=True, check=True)
-    command = f"exec ./{NAME} '{first}' {document} {words}"
-    converter = subprocess.Popen(
-        ["bash", "-c", f"exec 8<&0 9>&1; {command}"], stdin=subprocess.PIPE, stdout=subprocess.PIPE,
-    )
-    started.append(converter)
-    converter.stdout.readline()
-    return converter.pid, command
 
 
 def check():
-    expected = {
-        convert(document, output): size
-        for (document, size), output in itertools.product(INPUTS, OUTPUTS)
-    }
+    cases = []
+    for (document, size), output in itertools.product(INPUTS, OUTPUTS):
+        before, first, words = (part.replace("OUT", f"out{len(cases)}") for part in output)
+        subprocess.run(before, shell=True, check=True)
+        converter = wait_until_ready(start_converter(f"exec ./{NAME} {document} {words}", first))
+        cases.append((f"{document} {words} ({first})", converter, size))
 
     # The observer has files and a folder of its own, which no converter's size may come from.
     os.mkdir("observer")
-    write("observer/small.pdf", OBSERVERS)
+    write_document("observer/small.pdf", OBSERVERS)
     subprocess.run(
         f'exec "$PROGRAM" watch log {NAME} --every 100ms --for 1s 7< small.pdf <&7 >> small.pdf',
         shell=True, check=True, cwd="observer",
     )
-
-    sizes = logged_sizes("observer/log")
-    wrong = [
-        f"{command}: {sizes[pid]}, not {size}"
-        for (pid, command), size in expected.items() if sizes[pid] != size
-    ]
-    assert not wrong, f"{len(wrong)} of {len(expected)} are wrong:\n" + "\n".join(wrong)
+    check_cases(cases, logged_sizes("observer/log"))
 
 
-with open(NAME, "w") as script:
-    script.write(CONVERTER)
-os.chmod(NAME, 0o755)
-write("small.pdf", SMALL)
-write("large.pdf", LARGE)
+write_converter()
+write_document("small.pdf", SMALL)
+write_document("large.pdf", LARGE)
 
-try:
+with cleaning_up():
     check()
-finally:
-    for process in started:
-        process.kill()
-        process.wait()

@@ -6,25 +6,22 @@ An argument sets the seed.
 
 import os
 import random
-import shutil
 import subprocess
 import sys
 
+from harness import NAME, SILENT_PIPE, check_cases, cleaning_up, run, start_idle, write_document
 from logs import logged_sizes
 
-NAME = f"ocr-{os.getpid()}"
 TOP = os.path.realpath("top")
 FOLDERS = [f"{TOP}{below}" for below in ["", "/a", "/a/a", "/a/a/b", "/b", "/b/a", "/b/ü (deleted)"]]
 COUNT = 600
 random.seed(int(sys.argv[1]) if len(sys.argv) > 1 else 1)
 sizes = iter(range(1, 1000))
-started = []
 
 
-def write(path):
+def write_distinct(path):
     """No two files have the same size."""
-    with open(path, "wb") as file:
-        file.truncate(next(sizes))
+    write_document(path, next(sizes))
     return path
 
 
@@ -39,16 +36,14 @@ def draw_path(last_names):
 
 
 def convert(folder, path):
-    """Returns the converter's id, and the size that a process just like it finds at the path."""
-    like = {"cwd": folder, "stdin": READER, "pass_fds": [FOLDER_FD, FILE_FD]}
+    """Returns a converter, and the size that a process just like it finds at the path."""
+    like = {"cwd": folder, "pass_fds": [FOLDER_FD, FILE_FD]}
     found = subprocess.run(
-        ["stat", "-L", "-c", "%s %F", path], capture_output=True, text=True, env={}, **like,
+        ["stat", "-L", "-c", "%s %F", path],
+        stdin=SILENT_PIPE, capture_output=True, text=True, env={}, **like,
     )
     size, _, kind = found.stdout.strip().partition(" ")
-
-    # It waits for its standard input, so it never opens the file.
-    started.append(subprocess.Popen([NAME, "-", path], executable=shutil.which("cat"), **like))
-    return started[-1].pid, int(size) if kind == "regular file" else None
+    return start_idle(path, **like), int(size) if kind == "regular file" else None
 
 
 def check():
@@ -64,26 +59,23 @@ def check():
         ("/", f"proc/self/fd/{FILE_FD}"), ("/proc", f"self/fd/{FILE_FD}"), ("/", f"..{TOP}/doc"),
         (TOP, f"/proc/{os.getpid()}/task/{os.getpid()}/fd/{FILE_FD}"),
     ]
-    expected = [(folder, path, *convert(folder, path)) for folder, path in drawn + odd]
-    assert sum(size is not None for *_, size in expected) > COUNT / 10, "too few lead to a file"
-
-    subprocess.run([os.environ["PROGRAM"], "watch", "log", NAME, "--for", "10ms"], check=True)
-    logged = logged_sizes("log")
-    wrong = [
-        f"{path[-200:]} from {folder}: {logged[pid]}, not {size}"
-        for folder, path, pid, size in expected if logged[pid] != size
+    cases = [
+        (f"{path[-200:]} from {folder}", *convert(folder, path)) for folder, path in drawn + odd
     ]
-    assert not wrong, f"{len(wrong)} of {len(expected)} are wrong:\n" + "\n".join(wrong)
+    assert sum(size is not None for *_, size in cases) > COUNT / 10, "too few lead to a file"
+
+    run("watch", "log", NAME, "--for", "10ms")
+    check_cases(cases, logged_sizes("log"))
 
 
 for each in FOLDERS:
     os.mkdir(each)
-FOLDER_FD, FILE_FD = os.open("top/a/a", os.O_RDONLY), os.open(write("unnamed"), os.O_RDONLY)
+FOLDER_FD = os.open("top/a/a", os.O_RDONLY)
+FILE_FD = os.open(write_distinct("unnamed"), os.O_RDONLY)
 os.remove("unnamed")
-READER, _ = os.pipe()
 
 for each in FOLDERS:
-    write(f"{each}/doc")
+    write_distinct(f"{each}/doc")
     os.symlink(draw_path(["..", "a", "b"]), f"{each}/in")
     os.symlink(draw_path(["doc", "doc", "link"]), f"{each}/link")
 for number in range(41):
@@ -91,9 +83,5 @@ for number in range(41):
 os.symlink("loop", "top/loop")
 os.symlink(f"/dev/fd/{FILE_FD}", "top/descriptor")
 
-try:
+with cleaning_up():
     check()
-finally:
-    for process in started:
-        process.kill()
-        process.wait()

@@ -8,13 +8,15 @@ import subprocess
 import sys
 import time
 
+from harness import (
+    PROGRAM, cleaning_up, run, start, wait_until_ready, write_converter, write_document,
+)
 from logs import read_records
 
-PROGRAM = os.environ["PROGRAM"]
-NAME = f"convert-statements-{os.getpid()}"  # This is longer than the kernel's name for a process.
+LONG_NAME = f"convert-statements-{os.getpid()}"  # The kernel's name for a process is shorter.
 
 # It does what its first argument says, and then runs until its standard input closes.
-CONVERTER = f"""#!{sys.executable}
+PYTHON_CONVERTER = f"""#!{sys.executable}
 import ctypes, os, sys, threading, time
 mode = sys.argv[1]
 if mode == "write":
@@ -38,18 +40,11 @@ if mode == "thread":
     ctypes.CDLL(None).pthread_exit(None)
 sys.stdin.read()
 """
-started = []
-
-
-def start(command):
-    started.append(subprocess.Popen(command, stdin=subprocess.PIPE, stdout=subprocess.PIPE))
-    return started[-1]
 
 
 def convert(*arguments):
-    converter = start([f"./{NAME}", *arguments])
-    converter.stdout.readline()
-    return converter
+    command = [f"./{LONG_NAME}", *arguments]
+    return wait_until_ready(start(command, stdin=subprocess.PIPE, stdout=subprocess.PIPE))
 
 
 def advance(converter):
@@ -80,7 +75,7 @@ def wait_for_samples(observer):
 def check():
     early = convert("write", "in.pdf", "out.txt")
     time.sleep(1)
-    observer = start([PROGRAM, "watch", "log", NAME, "--every", "200ms", "--for", "2m"])
+    observer = start([PROGRAM, "watch", "log", LONG_NAME, "--every", "200ms", "--for", "2m"])
     listed, zombie, stalled, lingering = (convert("wait", "in.pdf") for _ in range(4))
     parent, threaded = convert("fork"), convert("thread")
     wait_for_samples(observer)
@@ -121,20 +116,13 @@ def check():
     for converter in [stalled, lingering, threaded]:
         assert last[converter.pid]["ending"] == "running", last[converter.pid]
 
-    report = subprocess.check_output([PROGRAM, "report", "log", "--killed", "killed.csv"], text=True)
+    report = run("report", "log", "--killed", "killed.csv")
     assert "100 kB to 1 MB\n5 converters: 1 completed, 2 killed, 2 left running." in report, report
     assert "unknown size\n2 converters: 1 completed, 0 killed, 1 left running." in report, report
 
 
-with open(NAME, "w") as script:
-    script.write(CONVERTER)
-os.chmod(NAME, 0o755)
-with open("in.pdf", "wb") as document:
-    document.write(bytes(150_000))
+write_converter(LONG_NAME, PYTHON_CONVERTER)
+write_document("in.pdf", 150_000)
 
-try:
+with cleaning_up():
     check()
-finally:
-    for process in started:
-        process.kill()
-        process.wait()

@@ -7,64 +7,35 @@ import re
 import signal
 import subprocess
 import time
+from pathlib import Path
 
+from harness import (
+    NAME, PROGRAM, cleaning_up, run, running_table, start, start_converter, wait_until_ready,
+    write_converter, write_document,
+)
 from logs import batch, hundred, record, write_log
 
-PROGRAM = os.environ["PROGRAM"]
-CONV, HELPER = f"conv-{os.getpid()}", f"helper-{os.getpid()}"
+HELPER = f"helper-{os.getpid()}"
 README = os.path.join(os.path.dirname(os.path.abspath(__file__)), "..", "README.md")
 MEDIUM = "inputs of 1 MB to 10 MB"
-
-# Each runs its first argument, says so, and then waits for a line that never comes.
-CONVERTER = """#!/bin/bash
-eval "$1"
-echo
-read -t 120
-"""
-started = []
 
 
 def write_usual_log(*more_batches):
     """Each group's timeout is 2s."""
     records = (
-        hundred(10_000_000, CONV, 2_000_000)
-        + hundred(10_000_100, CONV, None)
+        hundred(10_000_000, NAME, 2_000_000)
+        + hundred(10_000_100, NAME, None)
         + hundred(10_000_200, HELPER, 2_000_000)
     )
     write_log("demo.log", [batch(records), *more_batches])
 
 
-def write_document(path, size):
-    with open(path, "wb") as document:
-        document.truncate(size)
-
-
-def convert(*arguments, first=""):
-    started.append(subprocess.Popen(
-        [f"./{CONV}", first, *arguments],
-        stdin=subprocess.PIPE, stdout=subprocess.PIPE, start_new_session=True,
-    ))
-    started[-1].stdout.readline()
-    return started[-1].pid
-
-
-def end_all():
-    while started:
-        converter = started.pop()
-        if converter.poll() is None:
-            os.killpg(converter.pid, signal.SIGKILL)
-            converter.wait()
+def convert(document="", first=""):
+    return wait_until_ready(start_converter(f"exec ./{NAME} {document}", first))
 
 
 def running(*arguments):
-    return subprocess.check_output([PROGRAM, "running", "demo.log", *arguments], text=True)
-
-
-def table(*arguments):
-    """Returns each row's cells, and the last line."""
-    _, *lines, blank, count = running(*arguments).splitlines()
-    assert blank == "", blank
-    return [re.split(r"  +", line.strip()) for line in lines], count
+    return run("running", "demo.log", *arguments)
 
 
 def stat(pid):
@@ -87,23 +58,23 @@ def is_alive(pid):
 
 
 def convert_with_workers():
-    """Returns the ids of a converter, its helper, and the helper's sleep."""
+    """Returns a converter, and the ids of it, its helper and the helper's sleep."""
     helper = "echo $$ > workers; sleep 120 & echo $! >> workers"
-    converter = convert("medium.pdf", first=f"./{HELPER} '{helper}' medium.pdf <&0 & wait")
-    with open("workers") as workers:
-        return [converter, *sorted(map(int, workers))]
+    converter = convert("medium.pdf", first=f"FIRST='{helper}' ./{HELPER} medium.pdf & wait")
+    workers = Path("workers").read_text().split()
+    return converter, [converter.pid, *sorted(map(int, workers))]
 
 
 def check_groups():
     pids = []
-    for arguments in [["medium.pdf"], ["large.pdf"], []]:
-        pids.append(convert(*arguments))
+    for document in ["medium.pdf", "large.pdf", ""]:
+        pids.append(convert(document).pid)
         time.sleep(1)
     time.sleep(2)
-    pids.append(convert("medium.pdf"))
+    pids.append(convert("medium.pdf").pid)
     time.sleep(0.05)
 
-    rows, count = table()
+    rows, count = running_table("demo.log")
     assert running("--overdue") == f"{pids[0]}\n"
     assert [(int(row[0]), row[2], *row[6:]) for row in rows] == [
         (pids[0], MEDIUM, "2s", "<- overdue"),
@@ -116,9 +87,9 @@ def check_groups():
 
 
 def check_workers():
-    family = convert_with_workers()
+    _, family = convert_with_workers()
     time.sleep(2.1)
-    rows, count = table()
+    rows, count = running_table("demo.log")
     assert [int(row[0]) for row in rows] == family[:1], rows
     assert count == "1 converter running, 1 overdue.", count
     assert running("--overdue") == " ".join(map(str, family)) + "\n"
@@ -127,19 +98,19 @@ def check_workers():
 
 def check_logged():
     write_document("gone.pdf", 2_000_000)
-    pid = convert("gone.pdf", first="echo; exec sleep 120")
+    pid = convert("gone.pdf", first="echo; exec sleep 120").pid
     os.remove("gone.pdf")
     time.sleep(2.1)
     with open("/proc/sys/kernel/random/boot_id") as file:
-        boot, start = file.read().strip(), int(stat(pid)[19])
+        boot, start_ticks = file.read().strip(), int(stat(pid)[19])
 
     def log_as(boot, ticks):
-        write_usual_log(batch([record(pid, CONV, 2_000_000, [0.01, 1], start=ticks / 100)], boot))
+        write_usual_log(batch([record(pid, NAME, 2_000_000, [0.01, 1], start=ticks / 100)], boot))
 
-    log_as(boot, start)
-    [row], _ = table()
-    assert row[:3] + row[6:] == [str(pid), CONV, MEDIUM, "2s", "<- overdue"], row
-    for other in [("another", start), (boot, start - 1)]:
+    log_as(boot, start_ticks)
+    [row], _ = running_table("demo.log")
+    assert row[:3] + row[6:] == [str(pid), NAME, MEDIUM, "2s", "<- overdue"], row
+    for other in [("another", start_ticks), (boot, start_ticks - 1)]:
         log_as(*other)
         assert running() == "No converters are running.\n"
 
@@ -148,73 +119,67 @@ def kill_overdue(kills, *options):
     return subprocess.run(["sh", "kill-overdue.sh", "demo.log", kills, *options]).returncode
 
 
+def first_column(kills):
+    return [row.split(",")[0] for row in Path(kills).read_text().splitlines()]
+
+
 def check_script():
     assert kill_overdue("new.csv") == 0
-    with open("new.csv") as kills:
-        assert kills.read() == "pid,time\n"
+    assert Path("new.csv").read_text() == "pid,time\n"
 
     # The observer's records go to another log, so that they don't change the timeout.
-    family, alone, spared = convert_with_workers(), convert("medium.pdf"), convert("large.pdf")
-    observer = subprocess.Popen(
-        [PROGRAM, "watch", "seen.log", CONV, "--every", "100ms", "--for", "2m"],
-        start_new_session=True,
-    )
-    started.append(observer)
+    head, family = convert_with_workers()
+    alone, spared = convert("medium.pdf"), convert("large.pdf")
+    observer = start([PROGRAM, "watch", "seen.log", NAME, "--every", "100ms", "--for", "2m"])
     time.sleep(2.1)
 
-    with open("other.csv", "w") as kills:
-        kills.write("time,pid\n")
+    Path("other.csv").write_text("time,pid\n")
     assert kill_overdue("other.csv") == 1 and all(map(is_alive, family))
 
     # They're waited for while the observer is paused, so it can only find that they've gone.
-    with open("killed.csv", "w", newline="") as kills:
-        kills.write("pid,time\r\n10000099,")
+    Path("killed.csv").write_text("pid,time\r\n10000099,")
     observer.send_signal(signal.SIGSTOP)
     assert kill_overdue("killed.csv") == 0
-    assert [converter.wait(60) for converter in started[:2]] == [-signal.SIGKILL] * 2
+    assert [converter.wait(60) for converter in [head, alone]] == [-signal.SIGKILL] * 2
     observer.send_signal(signal.SIGCONT)
     wait_until(lambda: not any(map(is_alive, family)))
-    assert is_alive(spared)
+    assert is_alive(spared.pid)
     time.sleep(1)
     observer.terminate()
     assert observer.wait() == 0
 
-    with open("killed.csv") as kills:
-        listed = [line.split(",")[0] for line in kills]
-    assert listed == ["pid", "10000099", str(family[0]), str(alone)], listed
+    listed = first_column("killed.csv")
+    assert listed == ["pid", "10000099", str(head.pid), str(alone.pid)], listed
     command = [PROGRAM, "report", "seen.log", "--killed", "killed.csv"]
     report = subprocess.run(command, check=True, capture_output=True, text=True).stdout
     assert "2 converters: 0 completed, 2 killed, 0 left running." in report, report
 
 
-def read(path):
-    with open(path) as file:
-        return file.read()
-
-
 def check_help_and_lists():
     lists = {"own.csv": "pid,time\n20000001,\n", "intake.csv": "time,pid\n,20000002\n"}
     for path, rows in lists.items():
-        with open(path, "w") as kills:
-            kills.write(rows)
-    pid = convert("medium.pdf")
+        Path(path).write_text(rows)
+    converter = convert("medium.pdf")
     time.sleep(2.1)
 
     for option in ["--help", "-h"]:
         kill_overdue("own.csv", option)
-        assert is_alive(pid) and read("own.csv") == lists["own.csv"], read("own.csv")
+        own = Path("own.csv").read_text()
+        assert is_alive(converter.pid) and own == lists["own.csv"], own
 
     command = ["sh", "kill-overdue.sh", "demo.log", "own.csv", "--killed", "intake.csv"]
     result = subprocess.run(command, check=True, capture_output=True, text=True)
     assert result.stderr == "too-long: no converter in the log fits 2 listed kills\n", result
-    assert started[0].wait(60) == -signal.SIGKILL
-    assert re.fullmatch(f"{lists['own.csv']}{pid},[-0-9T:]+Z\n", read("own.csv")), read("own.csv")
-    assert read("intake.csv") == lists["intake.csv"]
+    assert converter.wait(60) == -signal.SIGKILL
+    own = Path("own.csv").read_text()
+    assert re.fullmatch(f"{lists['own.csv']}{converter.pid},[-0-9T:]+Z\n", own), own
+    assert Path("intake.csv").read_text() == lists["intake.csv"]
 
 
 def check_any_arguments():
     """Whatever follows the list, the script kills and lists just the overdue, or does nothing."""
-    family, _ = convert_with_workers(), convert("large.pdf")
+    _, family = convert_with_workers()
+    convert("large.pdf")
     time.sleep(2.1)
     nothing = ("", ["pid"])
     overdue = (f"-KILL {' '.join(map(str, family))}\n", ["pid", str(family[0])])
@@ -222,16 +187,15 @@ def check_any_arguments():
     # This kill only says what it was given, so the converters last for every case.
     shell = ["sh", "-c", 'kill() { echo "$@" >> signals; }; . ./kill-overdue.sh', "kill-overdue.sh"]
     words = [
-        "--help", "-h", "-hh", "help", "--version", "--overdue", "--", "", "1", CONV, HELPER,
+        "--help", "-h", "-hh", "help", "--version", "--overdue", "--", "", "1", NAME, HELPER,
         "--killed", "--killed=any.csv", "--within=1s",
     ]
-    harmless = {"--overdue", CONV, "--killed=any.csv", "--within=1s"}
+    harmless = {"--overdue", NAME, "--killed=any.csv", "--within=1s"}
     for options in [*itertools.product(words, repeat=1), *itertools.product(words, repeat=2)]:
         for path, text in [("signals", ""), ("any.csv", "pid,time\n")]:
-            with open(path, "w") as file:
-                file.write(text)
+            Path(path).write_text(text)
         subprocess.run([*shell, "demo.log", "any.csv", *options], capture_output=True)
-        done = (read("signals"), [row.split(",")[0] for row in read("any.csv").splitlines()])
+        done = (Path("signals").read_text(), first_column("any.csv"))
         if {"--help", "-h", "-hh"} & set(options):
             assert done == nothing, (options, done)
         elif harmless >= set(options):
@@ -244,18 +208,18 @@ def check_floor():
     """390 completed at 1.5s, and ten were killed at 30s."""
     quick, killed = range(10_000_000, 10_000_390), range(10_000_390, 10_000_400)
     write_log("demo.log", [
-        batch(record(pid, CONV, 2_000_000, [0.01, 1], ended=1.5) for pid in quick),
-        batch(record(pid, CONV, 2_000_000, [0.01, 29.5], ended=30) for pid in killed),
+        batch(record(pid, NAME, 2_000_000, [0.01, 1], ended=1.5) for pid in quick),
+        batch(record(pid, NAME, 2_000_000, [0.01, 29.5], ended=30) for pid in killed),
     ])
-    with open("ten.csv", "w") as kills:
-        kills.write("pid,time\n" + "".join(f"{pid},\n" for pid in killed))
+    Path("ten.csv").write_text("pid,time\n" + "".join(f"{pid},\n" for pid in killed))
 
     def timeouts(*options):
-        return [(int(row[0]), *row[6:]) for row in table("--killed", "ten.csv", *options)[0]]
+        rows, _ = running_table("demo.log", "--killed", "ten.csv", *options)
+        return [(int(row[0]), *row[6:]) for row in rows]
 
-    family = convert_with_workers()
+    _, family = convert_with_workers()
     time.sleep(5)
-    younger = convert("medium.pdf")
+    younger = convert("medium.pdf").pid
     time.sleep(3)
 
     floor = ["--at-least", "7s"]
@@ -273,10 +237,8 @@ with open(README) as readme, open("kill-overdue.sh", "w") as script:
 os.mkdir("out")
 os.symlink(PROGRAM, "out/too-long")
 
-for name in [CONV, HELPER]:
-    with open(name, "w") as script:
-        script.write(CONVERTER)
-    os.chmod(name, 0o755)
+for name in [NAME, HELPER]:
+    write_converter(name)
 write_document("medium.pdf", 2_000_000)
 write_document("large.pdf", 50_000_000)
 
@@ -285,7 +247,5 @@ for check in [
     check_any_arguments, check_floor,
 ]:
     write_usual_log()
-    try:
+    with cleaning_up():
         check()
-    finally:
-        end_all()
