@@ -1,4 +1,4 @@
-// test/real_paths.py compares paths with the kernel's answers, for a process whose root is ours.
+// test/document_paths.py compares paths with Linux's answers, for a process whose root is ours.
 
 import system { FakeDisk }
 

@@ -1,5 +1,5 @@
 #!/usr/bin/env python3
-"""Checks that `running` and `watch` find a real converter's document, and not just its settings."""
+"""Checks that a converter's document, and not its settings, decides its group and its timeout."""
 
 import os
 import time
