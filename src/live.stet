@@ -25,7 +25,7 @@ pub fn look(history: History, programs: [Text]) -> List<Live> {
   for pid, status in snapshot.statuses {
     if history.converter(boot, status.key) is not none { continue }
     started = snapshot.boot_time + start_of(status.key)
-    recognized[pid] = recognition.identify_among(status, started, programs) else continue
+    recognized[pid] = recognition.identify_script_first(status, started, programs) else continue
   }
 
   find(snapshot, history, boot, recognized)

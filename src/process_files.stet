@@ -99,6 +99,8 @@ pub fn descriptors(pid: Pid) -> List<Descriptor> {
   })
 }
 
+pub fn file_name(path: Str) -> Str { path.cut_last('/').1 else path }
+
 fn path_of(route: Route) -> Path { system.any_path("/proc/{route.join("/")}") }
 
 // Most arguments aren't files at all, so no failure to look one up is worth reporting.

@@ -64,7 +64,10 @@ fn add_sample(edit tracker: Tracker, snapshot: Snapshot, programs: [Text]) {
     Log.line("too-long: a sample was late, so the time since the one before doesn't count")
   }
 
-  tracker.observe(snapshot, (status, started) => recognition.identify(status, started, programs))
+  tracker.observe(
+    snapshot,
+    (status, started) => recognition.identify_in_order(status, started, programs),
+  )
 }
 
 fn save(edit log: log_file.Writer, boot: Str, edit tracker: Tracker) {
