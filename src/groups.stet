@@ -1,31 +1,13 @@
 // Gathers a log's converters into groups, by program and input size.
 
-part listing
+part kill_proofs
 
 import ./converters { Converter, takes_in }
 import ./curves { chance_of_completing }
 import ./evidence { Evidence, Stretch }
 import ./kills { Kill, Kills }
 import ./records { Batch, Pid, ProcessKey }
-
-pub table SizeClass | label: Str {
-  tiny              | "inputs under 100 kB"
-  small             | "inputs of 100 kB to 1 MB"
-  medium            | "inputs of 1 MB to 10 MB"
-  large             | "inputs of 10 MB to 100 MB"
-  huge              | "inputs of 100 MB or more"
-  unknown           | "inputs of unknown size"
-}
-
-pub fn size_class(input_bytes: Size?) -> SizeClass {
-  match input_bytes else return :unknown {
-    0..100_000 => :tiny
-    100_000..1_000_000 => :small
-    1_000_000..10_000_000 => :medium
-    10_000_000..100_000_000 => :large
-    else => :huge
-  }
-}
+import ./sizes { SizeClass, size_class }
 
 pub data Counts { completed: Size = 0, killed: Size = 0, left_running: Size = 0 }
 

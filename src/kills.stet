@@ -1,4 +1,4 @@
-// The intake system's list of the converters that it killed.
+// The converters that were killed, according to the rows of any number of lists.
 
 import csv
 import ./records { Pid }
@@ -36,7 +36,8 @@ pub fn Kills.includes(self, pid: Pid, earliest: Moment, latest: Moment) -> Bool 
   listed.any(kill => kill.could_be_between(earliest, latest))
 }
 
-// A time may be blank, but its column has to be there, or a misnamed one would drop every time.
+// Reads one list. A time may be blank, but its column has to be there, or a misnamed one would drop
+// every time.
 pub fn parse(text: Str) -> List<Kill> {
   csv.decode<Kill>(text, ',', csv.RecordOptions { trim_cells: true })
 }

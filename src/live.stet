@@ -1,10 +1,11 @@
 // Finds the converters that are running now, and the group of each.
 
 import ./families
-import ./groups { History, SizeClass, size_class }
+import ./groups { History }
 import ./processes { Snapshot, Status, start_of }
 import ./recognition { Identity }
 import ./records { Pid }
+import ./sizes { SizeClass, size_class }
 
 pub data Live {
   pid: Pid,

@@ -6,13 +6,14 @@ import settings
 import system
 import unix
 import ./curves { Chance, certain }
-import ./groups { Group, History, size_class }
+import ./groups { Group, History }
 import ./kills { Kill, Kills }
 import ./live
 import ./log_file { LogError }
 import ./processes
 import ./report
 import ./running { Estimates, Timeouts }
+import ./sizes { size_class }
 import ./timeouts { Policy }
 import ./watch
 

@@ -3,10 +3,11 @@
 import unicode
 import ./chances { Chances }
 import ./curves
-import ./groups { Group, History, SizeClass }
+import ./groups { Group, History }
 import ./kills { Kills }
 import ./live { Live }
 import ./records { Pid }
+import ./sizes { SizeClass }
 import ./timeouts { Policy }
 import ./wording { duration }
 
