@@ -2,11 +2,11 @@
 
 part kill_proofs
 
-import ./converters { Converter, takes_in }
+import ./converters { Converter }
 import ./curves { chance_of_completing }
 import ./evidence { Evidence, Stretch }
+import ./history { History }
 import ./kills { Kill, Kills }
-import ./records { Batch, Pid, ProcessKey }
 import ./sizes { SizeClass, size_class }
 
 pub data Counts { completed: Size = 0, killed: Size = 0, left_running: Size = 0 }
@@ -28,63 +28,6 @@ data Gathered {
   counts: Counts = Counts {},
   stretches: List<Stretch> = [],
   oldest_alive: Duration = 0s,
-}
-
-// Every converter in a log.
-pub type History { by_boot: Map<Text, Map<ProcessKey, Converter>> }
-
-pub fn History.new() -> History { History { by_boot: Map() } }
-
-pub spec fn History.find(self, boot: Text, key: ProcessKey) -> Converter? {
-  (try @by_boot.get(boot)).get(key)
-}
-
-pub fn History.converter(self, boot: Text, key: ProcessKey) -> read Converter? {
-  (try @by_boot.get(boot)).get(key)
-}
-
-pub fn History.add(edit self, batch: Batch) {
-  // Each record goes to the converter with its boot and its process, and to no other.
-  claim if succeeds {
-    every key: ProcessKey {
-      own = batch.records.filter(record => record.process == key)
-      takes_in((old self).find(batch.boot, key), own, @find(batch.boot, key))
-    }
-  }
-
-  claim every boot: Text {
-    boot == batch.boot or identical(@by_boot.get(boot), (old @by_boot).get(boot))
-  }
-
-  edit known = @by_boot.get_or_insert(batch.boot, Map())
-  for at, record in batch.records {
-    invariant every key: ProcessKey {
-      takes_in(
-        (old self).find(batch.boot, key),
-        batch.records[..at].filter(each => each.process == key),
-        known.get(key),
-      )
-    }
-
-    spec before = known.get(record.process)
-    if edit known.get(record.process) is some(converter) {
-      converter.add(record)
-    } else {
-      known[record.process] = Converter.new(record)
-    }
-
-    proof converters.takes_in_one_more(
-      (old self).find(batch.boot, record.process),
-      batch.records[..at].filter(each => each.process == record.process),
-      before,
-      record,
-      known.get(record.process),
-    )
-  }
-}
-
-pub spec fn History.converters(self) -> [Converter] {
-  @by_boot.values().flat_map(known => known.values())
 }
 
 pub spec fn belongs(converter: Converter, program: Text, size: SizeClass) -> Bool {
@@ -165,16 +108,16 @@ fn Gathered.add(edit self, converter: Converter, kills: Kills, others: ProofOnly
 }
 
 // Returns the groups in order of program, and then of size.
-pub fn History.groups(self, kills: Kills) -> List<Group> {
+pub fn of(history: History, kills: Kills) -> List<Group> {
   // Each converter is in just one group.
-  claim every converter in @converters() {
+  claim every converter in history.converters() {
     result.count(group => belongs(converter, group.program, group.size)) == 1
   }
 
   // A group has all that was watched of its converters, and nothing else.
   claim every group in result {
     sums_up(
-      members(@converters(), group.program, group.size),
+      members(history.converters(), group.program, group.size),
       kills,
       group.counts,
       group.evidence.stretches,
@@ -184,10 +127,10 @@ pub fn History.groups(self, kills: Kills) -> List<Group> {
 
   var gathered = Gathering()
   spec var done: [Converter] = []
-  for _, known in @by_boot {
+  for _, known in history.by_boot {
     invariant has_gathered(gathered, done, kills)
-    invariant done
-      == @by_boot.values()[..@by_boot.size - _rest.size()].flat_map(each => each.values())
+    invariant done == history.by_boot.values()[..history.by_boot.size - _rest.size()]
+      .flat_map(each => each.values())
 
     spec earlier = done
     for _, converter in known {
@@ -200,11 +143,11 @@ pub fn History.groups(self, kills: Kills) -> List<Group> {
 
   var groups = List<Group>()
   spec all = gathered
-  prove has_gathered(all, @converters(), kills)
+  prove has_gathered(all, history.converters(), kills)
   for (program, size), group in take gathered {
     invariant every each in groups {
       sums_up(
-        members(@converters(), each.program, each.size),
+        members(history.converters(), each.program, each.size),
         kills,
         each.counts,
         each.evidence.stretches,
@@ -218,7 +161,7 @@ pub fn History.groups(self, kills: Kills) -> List<Group> {
     groups.push(Group { program, size, counts, evidence: Evidence.new(stretches), oldest_alive })
   }
 
-  prove every converter in @converters() {
+  prove every converter in history.converters() {
     groups.count(group => belongs(converter, group.program, group.size)) == 1
   } by {
     spec key = (converter.program, size_class(converter.input_bytes))
@@ -230,81 +173,4 @@ pub fn History.groups(self, kills: Kills) -> List<Group> {
 
   groups.sort_by(group => (group.program[..], Int(group.size)))
   groups
-}
-
-// How many rows of a list don't fit just one converter.
-pub data Misfits {
-  unmatched: Size = 0,  // These fit none. If there are many, the list's times are probably wrong.
-  ambiguous: Size = 0,  // These fit several, so they may take away real completions.
-}
-
-// The wall clock's times between which one converter may have been alive.
-data Span { earliest: Moment, latest: Moment }
-
-fn Span.fits(self, kill: Kill) -> Bool { kill.could_be_between(@earliest, @latest) }
-
-spec fn spans_of(converters: [Converter], pid: Pid) -> [Span] {
-  converters
-    .filter(converter => converter.pid == pid)
-    .map(converter => Span { earliest: converter.earliest, latest: converter.latest })
-}
-
-// Returns a span for each converter whose process id is listed.
-fn History.spans_by_pid(self, kills: Kills) -> Map<Pid, List<Span>> {
-  claim every pid, _ in kills.by_pid { (result.get(pid) else []) == spans_of(@converters(), pid) }
-
-  var spans = Map<Pid, List<Span>>()
-  spec var done: [Converter] = []
-  for _, known in @by_boot {
-    invariant every pid, _ in kills.by_pid { (spans.get(pid) else []) == spans_of(done, pid) }
-    invariant done
-      == @by_boot.values()[..@by_boot.size - _rest.size()].flat_map(each => each.values())
-
-    spec earlier = done
-    for _, converter in known {
-      invariant done == earlier + known.values()[..known.size - _rest.size()]
-
-      spec done = done + [converter]
-      if not kills.by_pid.has(converter.pid) { continue }
-      span = Span { earliest: converter.earliest, latest: converter.latest }
-      spans.get_or_insert(converter.pid, []).push(span)
-    }
-  }
-
-  spans
-}
-
-spec fn History.count_fitting(self, pid: Pid, kill: Kill) -> Int {
-  @converters().count(each => each.pid == pid and kill.could_be_between(each.earliest, each.latest))
-}
-
-pub spec fn History.has_ambiguous(self, kills: Kills) -> Bool {
-  any pid, listed in kills.by_pid {
-    any kill in listed { @count_fitting(pid, kill) > 1 }
-  }
-}
-
-pub fn History.count_misfits(self, kills: Kills) -> Misfits {
-  claim (result.ambiguous > 0) == @has_ambiguous(kills)
-
-  spans_by_pid = @spans_by_pid(kills)
-  var misfits = Misfits {}
-  for pid, listed in kills.by_pid {
-    spans = spans_by_pid.get(pid) else []
-    spec had_one = misfits.ambiguous > 0
-    for at, kill in listed {
-      invariant (misfits.ambiguous > 0)
-        == (had_one or any row in listed[..at] { @count_fitting(pid, row) > 1 })
-
-      prove spans.count(span => span.fits(kill)) == @count_fitting(pid, kill)
-      first = spans.find_where(span => span.fits(kill))
-      if first is none {
-        misfits.unmatched += 1
-      } else if first != spans.find_last_where(span => span.fits(kill)) {
-        misfits.ambiguous += 1
-      }
-    }
-  }
-
-  misfits
 }

@@ -1,4 +1,5 @@
-import ./records { Ending }
+import ./misfits { Misfits }
+import ./records { Batch, Ending }
 import ./sample_logs { busy_at, nine, seen }
 
 const exited: Ending = :exited(busy_at(9s))
@@ -16,7 +17,7 @@ test "converters are grouped by program and size" {
     ],
   })
 
-  groups = history.groups(Kills.of([Kill { pid: 4, time: nine }]))
+  groups = of(history, Kills.of([Kill { pid: 4, time: nine }]))
   expect groups.map(group => "{group.program} {group.size.name}")
     == ["ocr medium", "pdf tiny", "pdf unknown"]
   expect groups[1].counts == Counts { completed: 1, killed: 1, left_running: 1 }
@@ -30,6 +31,6 @@ test "an id that's reused, or that comes again after a reboot, is another conver
   history.add(Batch { boot: "b", records: [seen(1, [1s, 8s], :running, "pdf", 10)] })
 
   kills = Kills.of([Kill { pid: 1, time: nine + 1h }, Kill { pid: 1, time: nine + 2h }])
-  expect history.groups(kills)[0].counts == Counts { completed: 1, killed: 1, left_running: 1 }
-  expect history.count_misfits(kills) == Misfits { unmatched: 1, ambiguous: 0 }
+  expect of(history, kills)[0].counts == Counts { completed: 1, killed: 1, left_running: 1 }
+  expect misfits.count(history, kills) == Misfits { unmatched: 1, ambiguous: 0 }
 }

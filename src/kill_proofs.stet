@@ -14,8 +14,8 @@ pub proof fn listing_only_takes_completions(
   soon: Duration,
 ) {
   require every kill in fewer { more.has(kill) }
-  require history.groups(Kills.of(fewer)).has(before)
-  require history.groups(Kills.of(more)).has(after)
+  require of(history, Kills.of(fewer)).has(before)
+  require of(history, Kills.of(more)).has(after)
   require before.program == after.program and before.size == after.size
   claim after.evidence.watched_at(age) == before.evidence.watched_at(age)
   claim if chance_of_completing(after.evidence, age, soon) is some(lower) {

@@ -1,7 +1,7 @@
 // Finds the converters that are running now, and the group of each.
 
 import ./families
-import ./groups { History }
+import ./history { History }
 import ./processes { Snapshot, Status, start_of }
 import ./recognition { Identity }
 import ./records { Pid }

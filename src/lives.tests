@@ -1,7 +1,8 @@
 // These tests draw converters' lives, and follow them from the log's records to the estimates.
 
 import ./curves { certain, chance_of_completing }
-import ./groups { Group, History }
+import ./groups { Group }
+import ./history { History }
 import ./kills { Kill, Kills }
 import ./records { Batch, Ending, Record }
 import ./report
@@ -50,8 +51,8 @@ fn group_of(lives: [Life]) -> Group? {
 
   var history = History.new()
   history.add(Batch { boot: "b", records })
-  var groups = history.groups(Kills.of(listed))
-  groups.pop()
+  var all = groups.of(history, Kills.of(listed))
+  all.pop()
 }
 
 test "a converter counts until it's found ended, and completes there unless it was killed" (

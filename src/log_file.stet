@@ -2,7 +2,7 @@
 
 import io
 import ./converters { Overlap }
-import ./groups { History }
+import ./history { History }
 import ./records { Batch, header }
 
 pub type LogError = not_a_log | in_use | overlap(line_number: Int, pid: Int)

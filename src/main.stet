@@ -6,10 +6,12 @@ import settings
 import system
 import unix
 import ./curves { Chance, certain }
-import ./groups { Group, History }
+import ./groups { Group }
+import ./history { History }
 import ./kills { Kill, Kills }
 import ./live
 import ./log_file { LogError }
+import ./misfits
 import ./processes
 import ./report
 import ./running { Estimates, Timeouts }
@@ -136,8 +138,10 @@ fn load_kills(files: [cli.File]) -> Kills {
 }
 
 // A kill never applies to several converters without a warning, in any command.
-claim before History.groups(history, listed) {
-  if history.has_ambiguous(listed) { warn_of_kills("more than one converter", _) returned _ }
+claim before groups.of(history, listed) {
+  if misfits.has_ambiguous(history, listed) {
+    warn_of_kills("more than one converter", _) returned _
+  }
 }
 
 fn warn_of_kills(converters: Str, count: Size) {
@@ -159,11 +163,11 @@ fn load_history(log: cli.File) -> History {
 fn load_groups(history: History, killed: [cli.File]) -> List<Group> {
   listed = load_kills(killed)
 
-  misfits = history.count_misfits(listed)
-  if misfits.unmatched > 0 { warn_of_kills("no converter", misfits.unmatched) }
-  if misfits.ambiguous > 0 { warn_of_kills("more than one converter", misfits.ambiguous) }
+  counts = misfits.count(history, listed)
+  if counts.unmatched > 0 { warn_of_kills("no converter", counts.unmatched) }
+  if counts.ambiguous > 0 { warn_of_kills("more than one converter", counts.ambiguous) }
 
-  history.groups(listed)
+  groups.of(history, listed)
 }
 
 const nothing_seen = "No converters have been seen.\n"

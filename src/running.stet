@@ -3,7 +3,8 @@
 import unicode
 import ./chances { Chances }
 import ./curves
-import ./groups { Group, History }
+import ./groups { Group }
+import ./history { History }
 import ./kills { Kills }
 import ./live { Live }
 import ./records { Pid }
@@ -67,7 +68,7 @@ pub proof fn overdue_follows_the_report(
   policy: Policy,
   converter: Live,
 ) {
-  claim if history.groups(kills) returns all and Timeouts.new(all, policy) returns limits {
+  claim if groups.of(history, kills) returns all and Timeouts.new(all, policy) returns limits {
     limits.is_overdue(converter) == any group in all {
       is_in(converter, group)
         and recommended(group, policy) is some(timeout)
@@ -75,7 +76,7 @@ pub proof fn overdue_follows_the_report(
     }
   }
 
-  if history.groups(kills) returns all {
+  if groups.of(history, kills) returns all {
     prove every i, one in all {
       every j, other in all {
         i == j or one.program != other.program or one.size != other.size

@@ -1,6 +1,7 @@
 import random
 import ./curves { Curve, certain }
-import ./groups { History }
+import ./groups
+import ./history { History }
 import ./kills { Kill, Kills }
 import ./processes { State }
 import ./records { Batch }
@@ -197,11 +198,11 @@ test "whenever the observer stops, the evidence is just what it saw" (
     }
   }
 
-  groups = history.groups(Kills.of([]))
+  all = groups.of(history, Kills.of([]))
   for age in 1..=17 {
     watched = lives.filter(life => age <= life.length + 1 and saved.has(life.start + age))
-    expect groups.sum(group => group.evidence.watched_at(age * 1s)) == watched.size
-    expect groups.sum(group => group.evidence.completed_at(age * 1s))
+    expect all.sum(group => group.evidence.watched_at(age * 1s)) == watched.size
+    expect all.sum(group => group.evidence.completed_at(age * 1s))
       == watched.count(life => age == life.length + 1 and life.remains != :signaled)
   }
 }
@@ -240,7 +241,7 @@ test "kills, stalls and crashes leave the curve where the true lifetimes put it"
     }
   }
 
-  curve = Curve.from_age(history.groups(Kills.of(listed))[0].evidence, 0s)
+  curve = Curve.from_age(groups.of(history, Kills.of(listed))[0].evidence, 0s)
   var truth = 1.0
   for age in 1..=8 {
     truth *= 1.0 - true_chance(age)

@@ -6,7 +6,8 @@ import system { At, FakeDisk }
 import tasks
 import unix { FakeProcess }
 import ./curves { certain, chance_of_completing }
-import ./groups { History }
+import ./groups
+import ./history { History }
 import ./kills { Kills }
 import ./machine { refusal, with_machine }
 import ./records { Pid, header }
@@ -220,7 +221,7 @@ fn sample_slowly(ends: Map<Pid, Duration>, times: [Duration]) -> Batch {
 test "a completion at the last sample isn't taken for the fate of them all" {
   var history = History.new()
   history.add(sample_slowly(Map.of_pairs([(2, 2.5s), (3, 1h), (4, 1h), (5, 1h)]), [1s, 2s, 3s]))
-  evidence = history.groups(Kills.of([]))[0].evidence
+  evidence = groups.of(history, Kills.of([]))[0].evidence
   expect chance_of_completing(evidence, 2s, 1h) is none
 
   last_age = evidence.stretches.map(stretch => stretch.to).max() else panic("no evidence")
