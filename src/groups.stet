@@ -13,6 +13,13 @@ pub data Counts { completed: Size = 0, killed: Size = 0, left_running: Size = 0 
 
 pub fn Counts.total(self) -> Int { @completed + @killed + @left_running }
 
+// The program and the size that a group's converters have in common.
+pub type GroupKey = (Text, SizeClass)
+
+fn key_of(converter: Converter) -> GroupKey {
+  (copy converter.program, size_class(converter.input_bytes))
+}
+
 pub data Group {
   program: Text,
   size: SizeClass,
@@ -24,18 +31,15 @@ pub data Group {
   oldest_alive: Duration,
 }
 
-data Gathered {
-  counts: Counts = Counts {},
-  stretches: List<Stretch> = [],
-  oldest_alive: Duration = 0s,
-}
+pub fn Group.key(self) -> GroupKey { (copy @program, @size) }
 
-pub spec fn belongs(converter: Converter, program: Text, size: SizeClass) -> Bool {
+pub spec fn belongs(converter: Converter, key: GroupKey) -> Bool {
+  (program, size) = key
   converter.program == program and size_class(converter.input_bytes) == size
 }
 
-pub spec fn members(converters: [Converter], program: Text, size: SizeClass) -> [Converter] {
-  converters.filter(converter => belongs(converter, program, size))
+pub spec fn members(converters: [Converter], key: GroupKey) -> [Converter] {
+  converters.filter(converter => belongs(converter, key))
 }
 
 // These are the counts, the stretches and the oldest age of just these converters.
@@ -54,21 +58,19 @@ pub spec fn sums_up(
     and any converter in converters { converter.last_alive.age == oldest_alive }
 }
 
-type Gathering = Map<(Text, SizeClass), Gathered>
+data Gathered {
+  counts: Counts = Counts {},
+  stretches: List<Stretch> = [],
+  oldest_alive: Duration = 0s,
+}
+
+type Gathering = Map<GroupKey, Gathered>
 
 spec fn has_gathered(gathered: Gathering, converters: [Converter], kills: Kills) -> Bool {
   opaque
-  (every converter in converters {
-    gathered.has((converter.program, size_class(converter.input_bytes)))
-  })
+  (every converter in converters { gathered.has(key_of(converter)) })
     and every key, group in gathered {
-      sums_up(
-        members(converters, key.0, key.1),
-        kills,
-        group.counts,
-        group.stretches,
-        group.oldest_alive,
-      )
+      sums_up(members(converters, key), kills, group.counts, group.stretches, group.oldest_alive)
     }
 }
 
@@ -81,12 +83,12 @@ fn gather(
   proved require has_gathered(gathered, done, kills)
   claim has_gathered(gathered, done + [converter], kills)
 
-  key = (copy converter.program, size_class(converter.input_bytes))
-  spec others = members(done, key.0, key.1)
+  key = key_of(converter)
+  spec others = members(done, key)
   prove gathered.has(key) or others.is_empty()
-  prove members(done + [converter], key.0, key.1) == others + [converter]
+  prove members(done + [converter], key) == others + [converter]
   prove every other, _ in gathered {
-    other == key or members(done + [converter], other.0, other.1) == members(done, other.0, other.1)
+    other == key or members(done + [converter], other) == members(done, other)
   }
 
   gathered.get_or_insert(key, Gathered {}).add(converter, kills, proof_only(others))
@@ -111,13 +113,13 @@ fn Gathered.add(edit self, converter: Converter, kills: Kills, others: ProofOnly
 pub fn of(history: History, kills: Kills) -> List<Group> {
   // Each converter is in just one group.
   claim every converter in history.converters() {
-    result.count(group => belongs(converter, group.program, group.size)) == 1
+    result.count(group => belongs(converter, group.key())) == 1
   }
 
   // A group has all that was watched of its converters, and nothing else.
   claim every group in result {
     sums_up(
-      members(history.converters(), group.program, group.size),
+      members(history.converters(), group.key()),
       kills,
       group.counts,
       group.evidence.stretches,
@@ -147,7 +149,7 @@ pub fn of(history: History, kills: Kills) -> List<Group> {
   for (program, size), group in take gathered {
     invariant every each in groups {
       sums_up(
-        members(history.converters(), each.program, each.size),
+        members(history.converters(), each.key()),
         kills,
         each.counts,
         each.evidence.stretches,
@@ -155,19 +157,19 @@ pub fn of(history: History, kills: Kills) -> List<Group> {
       )
     }
 
-    invariant every i, each in groups { (each.program, each.size) == all.key_at(i) }
+    invariant every i, each in groups { each.key() == all.key_at(i) }
 
     Gathered { counts, stretches, oldest_alive } = take group
     groups.push(Group { program, size, counts, evidence: Evidence.new(stretches), oldest_alive })
   }
 
   prove every converter in history.converters() {
-    groups.count(group => belongs(converter, group.program, group.size)) == 1
+    groups.count(group => belongs(converter, group.key())) == 1
   } by {
-    spec key = (converter.program, size_class(converter.input_bytes))
+    spec key = key_of(converter)
     prove all.has(key)
     if all.position(key) is some(at) {
-      prove every i, each in groups { belongs(converter, each.program, each.size) == (i == at) }
+      prove every i, each in groups { belongs(converter, each.key()) == (i == at) }
     }
   }
 

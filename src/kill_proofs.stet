@@ -16,14 +16,14 @@ pub proof fn listing_only_takes_completions(
   require every kill in fewer { more.has(kill) }
   require of(history, Kills.of(fewer)).has(before)
   require of(history, Kills.of(more)).has(after)
-  require before.program == after.program and before.size == after.size
+  require before.key() == after.key()
   claim after.evidence.watched_at(age) == before.evidence.watched_at(age)
   claim if chance_of_completing(after.evidence, age, soon) is some(lower) {
     chance_of_completing(before.evidence, age, soon) is some(higher) and lower <= higher
   }
 
   if Kills.of(fewer) returns few and Kills.of(more) returns many {
-    lives_lose_completions(members(history.converters(), before.program, before.size), few, many)
+    lives_lose_completions(members(history.converters(), before.key()), few, many)
     curves.listing_never_raises(after.evidence, before.evidence, age, soon)
   }
 }

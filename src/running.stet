@@ -3,16 +3,13 @@
 import unicode
 import ./chances { Chances }
 import ./curves
-import ./groups { Group }
+import ./groups { Group, GroupKey }
 import ./history { History }
 import ./kills { Kills }
 import ./live { Live }
 import ./records { Pid }
-import ./sizes { SizeClass }
 import ./timeouts { Policy }
 import ./wording { duration }
-
-type GroupKey = (Text, SizeClass)
 
 fn key_of(converter: Live) -> GroupKey? { (copy converter.program, try converter.size) }
 
@@ -31,21 +28,17 @@ spec fn recommended(group: Group, policy: Policy) -> Duration? {
 
 pub fn Timeouts.new(groups: [Group], policy: Policy) -> Timeouts {
   claim every group in groups {
-    recommended(group, policy) is none or result.by_group.has((group.program, group.size))
+    recommended(group, policy) is none or result.by_group.has(group.key())
   }
 
   claim every key, timeout in result.by_group {
-    any group in groups {
-      (group.program, group.size) == key and recommended(group, policy) == timeout
-    }
+    any group in groups { group.key() == key and recommended(group, policy) == timeout }
   }
 
   var by_group = Map<GroupKey, Duration>()
   for group in groups {
     analysis = timeouts.analyze(group.evidence, group.oldest_alive, policy) else continue
-    if analysis.advice is :give_up(chosen) {
-      by_group[(copy group.program, group.size)] = chosen.timeout
-    }
+    if analysis.advice is :give_up(chosen) { by_group[group.key()] = chosen.timeout }
   }
 
   Timeouts { by_group }
@@ -82,9 +75,9 @@ pub proof fn overdue_follows_the_report(
         i == j or one.program != other.program or one.size != other.size
       }
     } by {
-      spec members = groups.members(history.converters(), one.program, one.size)
+      spec members = groups.members(history.converters(), one.key())
       spec member = members[0]
-      prove history.converters().has(member) and groups.belongs(member, one.program, one.size)
+      prove history.converters().has(member) and groups.belongs(member, one.key())
     }
   }
 }
@@ -130,8 +123,7 @@ pub fn list_overdue(converters: [Live], limits: Timeouts) -> Text {
 pub type Estimates { by_group: Map<GroupKey, Chances>, soon: Duration }
 
 pub fn Estimates.new(groups: [Group], soon: Duration) -> Estimates {
-  by_group =
-    Map.of(groups, group => ((copy group.program, group.size), Chances.new(group.evidence)))
+  by_group = Map.of(groups, group => (group.key(), Chances.new(group.evidence)))
   Estimates { by_group, soon }
 }
 

@@ -6,6 +6,7 @@ import ./processes { State }
 import ./records { Ending, Record }
 import ./sample_logs { busy_at, line_of, log_of, seen }
 import ./sample_processes { process, stat_text }
+import ./sizes { SizeClass }
 
 // Ninety-five complete at 1.5s and five are still running at 6s, so the timeout is 2s.
 fn hundred(first_pid: Int, program: Str, input_bytes: Size?) -> List<Record> {
