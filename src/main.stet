@@ -8,7 +8,7 @@ import unix
 import ./curves { Chance, certain }
 import ./groups { Group }
 import ./history { History }
-import ./kills { Kill, Kills }
+import ./kill_lists { InvalidList }
 import ./live
 import ./log_file { LogError }
 import ./misfits
@@ -106,48 +106,21 @@ fn explain(log: cli.File, problem: LogError) -> Stop {
   }
 }
 
-fn read_list(file: cli.File) -> List<Kill> {
-  text = io.read_text(file.path())
-  kills.parse(text) catch e { fail Stop { message: "{file.text()}: {e}" } }
-}
-
-fn load_kills(files: [cli.File]) -> Kills {
-  // Every list is read, and no row of any is lost.
-  claim if succeeds {
-    every file in files {
-      any read_list(named) returned rows {
-        named.text() == file.text() and every kill in rows {
-          result.by_pid.get(kill.pid) is some(listed) and listed.has(kill)
-        }
-      }
-    }
-  }
-
-  var all = List<Kill>()
-  for at, file in files {
-    invariant every done in files[..at] {
-      any read_list(named) returned rows {
-        named.text() == done.text() and every kill in rows { all.has(kill) }
-      }
-    }
-
-    all.append(read_list(file))
-  }
-
-  Kills.of(all)
+// The ways in which a listed kill can fail to fit just one converter.
+table Misfit | converters: Str {
+  unmatched  | "no converter"
+  ambiguous  | "more than one converter"
 }
 
 // A kill never applies to several converters without a warning, in any command.
 claim before groups.of(history, listed) {
-  if misfits.has_ambiguous(history, listed) {
-    warn_of_kills("more than one converter", _) returned _
-  }
+  if misfits.has_ambiguous(history, listed) { warn_of_kills(:ambiguous, _) returned _ }
 }
 
-fn warn_of_kills(converters: Str, count: Size) {
+fn warn_of_kills(misfit: Misfit, count: Size) {
   claim Log.line called
 
-  warn("{converters} in the log fits {count.with_noun("listed kill", "listed kills")}")
+  warn("{misfit.converters} in the log fits {count.with_noun("listed kill", "listed kills")}")
 }
 
 fn load_history(log: cli.File) -> History {
@@ -161,11 +134,13 @@ fn load_history(log: cli.File) -> History {
 // The lists are read after the log, so that they have the kill of any converter that the log says
 // has gone.
 fn load_groups(history: History, killed: [cli.File]) -> List<Group> {
-  listed = load_kills(killed)
+  listed = kill_lists.load(killed) catch InvalidList(list) {
+    fail Stop { message: "{list.name}: {list.reason}" }
+  }
 
   counts = misfits.count(history, listed)
-  if counts.unmatched > 0 { warn_of_kills("no converter", counts.unmatched) }
-  if counts.ambiguous > 0 { warn_of_kills("more than one converter", counts.ambiguous) }
+  if counts.unmatched > 0 { warn_of_kills(:unmatched, counts.unmatched) }
+  if counts.ambiguous > 0 { warn_of_kills(:ambiguous, counts.ambiguous) }
 
   groups.of(history, listed)
 }
@@ -216,7 +191,7 @@ fn print_running(log: cli.File, named: [Text], options: ReportOptions, only_over
   claim never uses files except [files.read]
 
   // The processes are looked at after the log and the lists have been read.
-  claim before processes.take_snapshot(_) { load_history returned _ and load_kills returned _ }
+  claim before processes.take_snapshot(_) { load_history returned _ and kill_lists.load returned _ }
 
   history = load_history(log)
   groups = load_groups(history, options.killed)
