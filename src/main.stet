@@ -9,12 +9,11 @@ import ./curves { Chance, certain }
 import ./groups { Group }
 import ./history { History }
 import ./kill_lists { InvalidList }
-import ./live
 import ./log_file { LogError }
 import ./misfits
 import ./processes
 import ./report
-import ./running { Estimates, Timeouts }
+import ./running
 import ./sizes { size_class }
 import ./timeouts { Policy }
 import ./watch
@@ -195,24 +194,20 @@ fn print_running(log: cli.File, named: [Text], options: ReportOptions, only_over
 
   history = load_history(log)
   groups = load_groups(history, options.killed)
-  var programs = groups.map(group => copy group.program)
-  programs.dedup()
   for program in named {
-    if not programs.has(program) { fail no_runs(log, program) }
+    if not groups.any(group => group.program == program) { fail no_runs(log, program) }
   }
 
-  if groups.is_empty() and not only_overdue { return io.write_stdout(nothing_seen) }
-
-  // All that takes long comes before the look, so that the process ids are fresh.
-  limits = Timeouts.new(groups, options.policy())
-  var estimates = Estimates.new(if only_overdue { [] } else { groups[..] }, options.within)
-  var converters = live.look(history, programs)
-  converters.retain(converter => named.is_empty() or named.has(converter.program))
-  if only_overdue {
-    return io.write_stdout(running.list_overdue(converters, limits))
-  }
-
-  io.write_stdout(running.describe(converters, limits, edit estimates))
+  policy = options.policy()
+  io.write_stdout(
+    if only_overdue {
+      running.list_overdue(history, groups, named, policy)
+    } else if groups.is_empty() {
+      nothing_seen
+    } else {
+      running.describe(history, groups, named, policy, options.within)
+    }
+  )
 }
 
 fn run_watch(log: cli.File, programs: Programs, options: WatchOptions) {

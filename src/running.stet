@@ -116,13 +116,26 @@ fn overdue_ids(converters: [Live], limits: Timeouts) -> List<List<Pid>> {
     .map(converter => [converter.pid] + converter.workers)
 }
 
-pub fn list_overdue(converters: [Live], limits: Timeouts) -> Text {
+// Returns the live converters of the programs in `named`, or of all the log's if that's empty. Call
+// it after all that takes long, so that the process ids are fresh.
+fn look(history: History, groups: [Group], named: [Text]) -> List<Live> {
+  programs = Set.of(groups.map(group => copy group.program)).keys()
+  var converters = live.look(history, programs)
+  converters.retain(converter => named.is_empty() or named.has(converter.program))
+  converters
+}
+
+// Looks at the machine, and returns a line of process ids for each overdue converter.
+pub fn list_overdue(history: History, groups: [Group], named: [Text], policy: Policy) -> Text {
+  limits = Timeouts.new(groups, policy)
+  converters = look(history, groups, named)
   overdue_ids(converters, limits).map(ids => ids.map(pid => "{pid}").join(" ") + "\n").join("")
 }
 
-pub type Estimates { by_group: Map<GroupKey, Chances>, soon: Duration }
+// Each group's chances of completing within `soon`.
+type Estimates { by_group: Map<GroupKey, Chances>, soon: Duration }
 
-pub fn Estimates.new(groups: [Group], soon: Duration) -> Estimates {
+fn Estimates.new(groups: [Group], soon: Duration) -> Estimates {
   by_group = Map.of(groups, group => (group.key(), Chances.new(group.evidence)))
   Estimates { by_group, soon }
 }
@@ -133,7 +146,20 @@ fn Estimates.of(edit self, converter: Live) -> Text {
   chances.describe(converter.age, @soon)
 }
 
-pub fn describe(converters: [Live], limits: Timeouts, edit estimates: Estimates) -> Text {
+// Looks at the machine, and returns a table of its converters.
+pub fn describe(
+  history: History,
+  groups: [Group],
+  named: [Text],
+  policy: Policy,
+  soon: Duration,
+) -> Text {
+  limits = Timeouts.new(groups, policy)
+  var estimates = Estimates.new(groups, soon)
+  table_of(look(history, groups, named), limits, edit estimates)
+}
+
+fn table_of(converters: [Live], limits: Timeouts, edit estimates: Estimates) -> Text {
   if converters.is_empty() { return "No converters are running.\n" }
 
   within = "Completes within {duration(estimates.soon)}"
