@@ -77,6 +77,18 @@ pub fn compare(usage: Usage, curve: Curve, ages: [Duration]) -> List<Comparison>
   comparisons
 }
 
+// Says whether the evidence shows converters running on past this timeout. No timeout is
+// recommended without that, whether it's a round one or the floor.
+fn is_outlived(comparison: Comparison, oldest_alive: Duration) -> Bool {
+  // The curve runs on to the samples that found the last converters gone, though they may all have
+  // ended before the timeout.
+  if comparison.timeout >= oldest_alive { return false }
+
+  // A curve goes on at 0 if others were first seen at the very age at which all that were watched
+  // completed. It gives those no weight, so it can't say how many of them would be lost.
+  comparison.stopped > 0
+}
+
 // Says whether the converters that outlast the evidence may be assumed never to complete. They have
 // to be rare, and watched well past the timeout, and no older one may have been seen to complete.
 fn are_stuck(evidence: Evidence, curve: Curve, policy: Policy, timeout: Duration) -> Bool {
@@ -175,13 +187,7 @@ fn advise(
   if curve.completions() < min_completions { return :no_timeout(:too_few_completions) }
 
   safe = comparisons.filter(comparison => {
-    // The curve runs on to the samples that found the last converters gone, though they may all
-    // have ended before the timeout.
-    if comparison.timeout >= oldest_alive { return false }
-
-    // A curve goes on at 0 if others were first seen at the very age at which all that were watched
-    // completed. It gives those no weight, so it can't say how many of them would be lost.
-    if comparison.stopped == 0 { return false }
+    if not is_outlived(comparison, oldest_alive) { return false }
 
     is_stuck = are_stuck(evidence, curve, policy, comparison.timeout)
     (if is_stuck { comparison.lost } else { comparison.stopped }) <= policy.max_loss
@@ -204,11 +210,9 @@ fn advise(
 }
 
 // Recommends the floor in place of a shorter timeout. It stops fewer converters, so it keeps to the
-// allowed loss too. But like any timeout, it needs evidence of converters that ran on past it.
+// allowed loss too.
 fn advise_floor(usage: Usage, oldest_alive: Duration, curve: Curve, floor: Duration) -> Advice {
-  if compare(usage, curve, [floor]) is [comparison]
-      and floor < oldest_alive
-      and comparison.stopped > 0 {
+  if compare(usage, curve, [floor]) is [comparison] and is_outlived(comparison, oldest_alive) {
     return :give_up(comparison)
   }
 
