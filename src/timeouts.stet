@@ -1,5 +1,7 @@
 // Compares timeouts, and recommends one.
 
+part timeout_rules
+
 import ./curves { Chance, Curve, certain }
 import ./evidence { Evidence, Stretch }
 import ./processor_time { Usage }
@@ -54,9 +56,7 @@ pub fn compare(usage: Usage, curve: Curve, ages: [Duration]) -> List<Comparison>
   claim result.map(comparison => comparison.timeout)
     == ages.filter(age => curve.start < age and age < curve.end())
   claim every comparison in result {
-    curve.start < comparison.timeout < curve.end()
-      and curve.running_at(comparison.timeout) == comparison.stopped
-      and comparison.lost == comparison.stopped - curve.unfinished()
+    curve.start < comparison.timeout < curve.end() and has_own_figures(comparison, curve)
   }
 
   total_seconds = usage.seconds_after(curve.start)
@@ -108,57 +108,6 @@ pub data Analysis {
   too_short: Comparison? = none,  // what would have been recommended, but for the floor
 }
 
-// The rules that README.md gives, for the claims. They spell out its numbers, so that a slip in a
-// constant is caught too.
-spec fn may_call_stuck(
-  stretches: [Stretch],
-  curve: Curve,
-  policy: Policy,
-  timeout: Duration,
-) -> Bool {
-  twice = timeout + timeout
-  curve.unfinished() <= policy.max_stuck
-    and twice <= curve.end()
-    and stretches.count(stretch => stretch.from < twice and twice <= stretch.to) >= 5
-    and every stretch in stretches { stretch.to <= curve.end() or not stretch.completes }
-}
-
-spec fn is_safe(
-  stretches: [Stretch],
-  oldest_alive: Duration,
-  curve: Curve,
-  policy: Policy,
-  timeout: Duration,
-) -> Bool {
-  running = curve.running_at(timeout) else return false
-  stuck = if may_call_stuck(stretches, curve, policy, timeout) { curve.unfinished() } else { 0 }
-  timeout < oldest_alive and running > 0 and running - stuck <= policy.max_loss
-}
-
-spec fn is_worthwhile(comparison: Comparison) -> Bool {
-  comparison.saved_share >= F64(comparison.lost) / F64(certain)
-}
-
-// `safe` has the comparisons whose timeouts are safe.
-spec fn is_right(advice: Advice, completions: Int, safe: [Comparison]) -> Bool {
-  if completions < 20 { return advice is :no_timeout(:too_few_completions) }
-  if safe.is_empty() { return advice is :no_timeout(:loses_too_many) }
-  if not safe.any(each => is_worthwhile(each)) { return advice is :no_timeout(:saves_too_little) }
-
-  advice is :give_up(chosen)
-    and (any each in safe { identical(each, chosen) })
-    and is_worthwhile(chosen)
-    and every each in safe { chosen.timeout <= each.timeout or not is_worthwhile(each) }
-}
-
-spec fn advice_without_floor(analysis: Analysis) -> Advice {
-  if analysis.too_short is some(too_short) { :give_up(too_short) } else { analysis.advice }
-}
-
-spec fn reaches_past(curve: Curve, oldest_alive: Duration, floor: Duration) -> Bool {
-  floor < curve.end() and floor < oldest_alive and curve.running_at(floor) != 0
-}
-
 // Recommends the shortest timeout that keeps to the policy and is worth having.
 fn advise(
   evidence: Evidence,
@@ -167,10 +116,7 @@ fn advise(
   comparisons: [Comparison],
   policy: Policy,
 ) -> Advice {
-  proved require every comparison in comparisons {
-    curve.running_at(comparison.timeout) == comparison.stopped
-      and comparison.lost == comparison.stopped - curve.unfinished()
-  }
+  proved require every comparison in comparisons { has_own_figures(comparison, curve) }
 
   proved require every j in 0..comparisons.size {
     every i in 0..j { comparisons[i].timeout < comparisons[j].timeout }
@@ -224,85 +170,26 @@ fn advise_floor(usage: Usage, oldest_alive: Duration, curve: Curve, floor: Durat
 pub fn analyze(evidence: Evidence, oldest_alive: Duration, policy: Policy) -> Analysis? {
   claim (result is none) == evidence.stretches.is_empty()
 
-  // The curve is the estimate for the run of watched ages that has the most completions, and every
-  // round timeout inside it is compared.
+  // These say how the timeout is chosen.
   claim if result is some(analysis) {
-    curve = analysis.curve
-    completions = curves.completions_on(evidence.stretches, curve)
-    curves.is_whole_curve(evidence.stretches, curve)
-      and curves.has_most_completions(evidence.stretches, completions, curves.greatest_age)
-      and analysis.comparisons.map(each => each.timeout)
-        == round_ages.filter(age => curve.start < age and age < curve.end())
-      and every each in analysis.comparisons {
-        curve.running_at(each.timeout) == each.stopped
-          and each.lost == each.stopped - curve.unfinished()
-      }
+    has_best_curve(analysis, evidence.stretches)
+      and compares_round_timeouts(analysis)
+      and chooses_shortest(analysis, evidence.stretches, oldest_alive, policy)
   }
 
-  // Before the floor, and given 20 completions, it picks the shortest of those that's safe and
-  // worthwhile. If there's none, it gives the true reason.
+  // These say what the floor then does.
   claim if result is some(analysis) {
-    safe = analysis.comparisons.filter(
-      each => is_safe(evidence.stretches, oldest_alive, analysis.curve, policy, each.timeout)
-    )
-    completions = curves.completions_on(evidence.stretches, analysis.curve)
-    is_right(advice_without_floor(analysis), completions, safe)
+    is_never_below_floor(analysis, policy.floor)
+      and floor_replaces_only_shorter(analysis, oldest_alive, policy.floor)
+      and floor_loses_no_more(analysis)
   }
 
-  // Only a timeout that's shorter than the floor is replaced. The floor takes its place if the
-  // evidence reaches past it, and otherwise none does.
-  claim if result is some(analysis) and analysis.too_short is some(too_short) {
-    too_short.timeout < policy.floor
-      and if reaches_past(analysis.curve, oldest_alive, policy.floor) {
-        analysis.advice is :give_up(chosen) and chosen.timeout == policy.floor
-      } else {
-        analysis.advice is :no_timeout(:floor_lacks_evidence)
-      }
-  }
-
-  // The floor never loses more than the timeout that it replaces, even if none is stuck.
-  claim if result is some(analysis)
-      and analysis.too_short is some(too_short)
-      and analysis.advice is :give_up(chosen) {
-    chosen.lost <= too_short.lost and chosen.stopped <= too_short.stopped
-  }
-
-  // No timeout is shorter than the floor, and each is given with its own loss.
+  // These hold of any timeout that's recommended, however it was chosen.
   claim if result is some(analysis) and analysis.advice is :give_up(chosen) {
-    chosen.timeout >= policy.floor
-      and analysis.curve.running_at(chosen.timeout) == chosen.stopped
-      and chosen.lost == chosen.stopped - analysis.curve.unfinished()
-  }
-
-  // Some converter was seen to outlive the timeout.
-  claim if result is some(analysis) and analysis.advice is :give_up(chosen) {
-    chosen.timeout < oldest_alive
-  }
-
-  // Some converter was watched at the timeout's age, and some converter was watched beyond it.
-  claim if result is some(analysis) and analysis.advice is :give_up(chosen) {
-    curves.is_watched(evidence.stretches, chosen.timeout)
-      and curves.is_watched(evidence.stretches, chosen.timeout + 1us)
-      and analysis.curve.start < chosen.timeout < analysis.curve.end()
-  }
-
-  // The curve falls by no more than the allowed loss after the timeout. Even if every converter
-  // that was called stuck would have completed, the loss is within the two limits together.
-  claim if result is some(analysis) and analysis.advice is :give_up(chosen) {
-    analysis.curve.running_at(chosen.timeout) is some(running)
-      and running - analysis.curve.unfinished() <= policy.max_loss
-      and running <= policy.max_loss + policy.max_stuck
-  }
-
-  // It would stop some converter that was watched, so it's never said both to lose nothing and to
-  // leave nothing unfinished.
-  claim if result is some(analysis) and analysis.advice is :give_up(chosen) {
-    chosen.lost > 0 or analysis.curve.unfinished() > 0
-  }
-
-  // If it's said to lose nothing, no converter was seen to complete between it and the curve's end.
-  claim if result is some(analysis) and analysis.advice is :give_up(chosen) and chosen.lost == 0 {
-    curves.completions_in(evidence.stretches, chosen.timeout, analysis.curve.end()) == 0
+    is_within_evidence(chosen, analysis.curve, evidence.stretches, oldest_alive)
+      and keeps_to_allowed_loss(chosen, analysis.curve, policy)
+      and has_own_figures(chosen, analysis.curve)
+      and hides_no_loss(chosen, analysis.curve, evidence.stretches)
   }
 
   curve = try Curve.best(evidence)
