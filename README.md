@@ -104,20 +104,48 @@ Converters that outlast the evidence count as lost completions, unless they can 
 
 The floor comes last, and replaces that timeout if it's longer. It stops only converters that the shorter timeout would have stopped, so its loss and its saving aren't judged again. But the evidence has to reach past it: it has to lie inside the curve, where that's above 0%, and below an age at which a converter of the group was seen alive.
 
-## Where it can mislead
-- **These look like completions:**
-  - An error exit. To keep it from counting as one, put it in the list of kills.
-  - A wrapper whose worker was killed. List the wrapper's process id, and not the worker's.
-  - A launcher that leaves its work running. Watch the program that does the work instead.
-  - A converter that a shutdown ends before the observer. Stop the observer first.
-- **A document that isn't open can be missed.** The converter then goes by another file among its arguments, such as its settings, and can be overdue by that group's timeout. It keeps the size that it had when the observer first saw it, so opening the document later doesn't help. A document that has been renamed or removed by then is missed, even if it's open. So are these, unless the converter itself has the document open only for reading, under the name that its argument ends in:
-  - A document with a relative path, if the converter has changed its folder. To avoid that, give it the absolute path.
-  - A document that was written after the process started, as in `bash -c 'cp doc work/doc; ocr work/doc'`. To avoid that, start the converter in a process of its own, as below.
+## Limits
+Nothing warns you of most of these, so check that the report has about as many converters in each group as you expect.
+
+### Converters that are missed or mistaken
+- **A script that begins `#!/usr/bin/env` is missed,** unless its interpreter is sh, bash, dash, python, perl, ruby, php, node or java. Give the interpreter's own path instead, as in `#!/usr/bin/tclsh`. Such a script is still missed if a letter such as `ü` spans the 15th and 16th bytes of its name, so rename it.
+- **A converter that changes its process title can be missed, or lose its size.** Start it from a wrapper script that's given the document, and watch the wrapper.
+- **A wrapper that ends in `exec` at once isn't seen under its own name.** Leave out `exec`, or watch the program that it runs.
+- **A few commands are misread.** `java -cp lib.jar Conv.java` isn't seen as Conv.java, unless the class path has a second entry, as `lib.jar:.` does. `python3 mypkg/` isn't seen as mypkg, unless you drop the last slash. `python3 - ocr < other.py` is taken for `ocr`, so name the script instead of `-`.
+- **An orphaned worker can look like a converter,** if it has the converter's command and loses its parent before a sample sees them together. Starting the observer before the intake system helps, but doesn't keep out the orphans of a converter that's quicker than one interval. Shorten `--every`, or have converters end their workers.
+- **Very rarely, a thread is logged as a converter, and its end as a completion.** It has to belong to one converter, and get the id of another within one interval of that one's end. A shorter `--every` or a larger `kernel.pid_max` makes that rarer still.
+
+### Ends that look like completions
+- **An error exit looks like one.** To keep it from counting, put it in the list of kills.
+- **So does a wrapper whose worker was killed.** List the wrapper's process id, and not the worker's.
+- **So does a launcher that leaves its work running.** Watch the program that does the work instead.
+- **So does a converter that a shutdown ends before the observer.** Stop the observer first.
+
+### Converters in the wrong group
+A converter whose document is missed or mistaken goes by another file among its arguments, such as its settings, and can be overdue by that group's timeout.
+- **A document that isn't open can be missed,** and opening it after the observer first sees the converter doesn't help. These are missed, unless the converter itself has the document open only for reading, under the name that its argument ends in:
+  - A document with a relative path is missed if the converter has changed its folder. Give it the absolute path.
+  - A document is missed if it was written after the process started, as in `bash -c 'cp doc work/doc; ocr work/doc'`. Start the converter in a process of its own, as below.
+- **A document that has been renamed or removed by that first sight is missed,** even if it's open. Leave it in place until the converter ends.
+- **A larger file among the arguments is taken for the document,** even an old output that the converter hasn't opened yet. Remove old outputs first.
+- **Watching `java` groups by the jar,** if that's the largest file. Watch the jar's name instead.
+
+### Ages and processor time
 - **A wait in the converter's own process counts as its age,** even against `--at-least`. Bash runs its last command in its own process, and `exec` does so in any shell. So in `bash -c 'flock lock true; ocr doc'`, `ocr` is as old as the shell. To avoid that, start it in a process of its own after the wait: leave out `exec`, and end with `ocr doc; exit`.
-- **A worker that was orphaned before the observer started looks like a converter.** Start the observer before the intake system, and leave it running.
-- **Where the intake system kills at a short limit, slow documents can be called stuck.** If 4% need 90s and are killed at 60s, it may recommend 20s. `--max-stuck 0` prevents that.
-- **A chance of 100% can rest on the last converter watched.** Nine kills and then one completion give 100%. The count that `chance` prints is for `--age`, so look in the report for how many were watched where the evidence ends.
+- **Time spent paused counts as age too,** so a converter that got SIGSTOP can be overdue with no work done. Don't run the kill script until those that you paused have ended.
 - **Ends are dated up to one interval late,** and later with thousands of converters at once. Keep `--every` well below a usual lifetime, and below `--within`.
+- **An orphaned worker's processor time can be lost,** even though samples saw it. Have converters wait for their workers.
+
+### Estimates
+- **Documents that are quicker than one interval are mostly left out of the shares,** whatever age the report says that they begin at. One that starts and ends between two samples is never seen. So slow documents look commoner than they are, and a young converter's chance looks too low. Set `--every` below the quickest lifetime that matters to you.
+- **A timeout can rest on very few converters.** If just four were watched at some age and three completed there, every later share is cut to a quarter, however many are watched later. Read the Watched column, and watch for longer if it's small.
+- **A chance of 100% can rest on the last converter watched.** Nine kills and then one completion give 100%. The count that `chance` prints is for `--age`, so look in the report for how many were watched where the evidence ends.
+- **Where the intake system kills at a short limit, slow documents can be called stuck.** If 4% need 90s and are killed at 60s, it may recommend 20s. `--max-stuck 0` prevents that.
+- **A timeout that loses exactly `--max-loss` can be passed over,** such as one that loses 3 documents in 300, because the curve is rounded. Allow a little more, as in `--max-loss 1.000001`.
+
+### Files
+- **Touching the log before the observer's first save stops the observer,** at that save, with "it has changed since it was read". What it had seen is lost, so start it again, and leave the log alone while it runs.
+- **One odd cell gets a whole list of kills refused,** even in a column that's ignored. Write the list in UTF-8 with proper CSV quotes, or leave the other columns out.
 
 ## What's proved
 **Watching and stopping**
