@@ -1,38 +1,47 @@
 # How Long Is Too Long
 
-`too-long` watches document converters on a Linux machine, builds a survival curve for each program and input size, and recommends how long to wait before giving up on a document. It only looks: it never starts or stops a converter, and its log has no document names.
+An intake system starts a converter for every document. Most finish quickly, but a few run for hours and may never finish. `too-long` tells you how long to wait before giving up on one.
+
+It watches the converters on a Linux machine, and groups them by program and input size. For each group it builds a survival curve, which is the share of converters that are still running at each age. Then it recommends a timeout, and says how much processor time that would save and how many completions it would lose. It only looks: it never starts or stops a converter, and its log has no document names.
+
+## Trying it
+Build it with `stet release -o out/too-long`. Then run these lines, which start two hundred pretend converters that finish within 2s, and six that hang and keep a core busy for 15s:
+
+    mkdir -p tmp && rm -f demo.log
+    echo 'if [ $1 = hang ]; then while ((SECONDS < 15)); do :; done; else sleep $1; fi' > tmp/demo-ocr
+    for i in $(seq 200); do bash tmp/demo-ocr 1.$((i % 8)) & done
+    for i in $(seq 6); do bash tmp/demo-ocr hang & done
+    out/too-long watch demo.log demo-ocr --every 100ms --for 8s
+    out/too-long report demo.log --within 1s
+
+After eight seconds you get a report like this. The figures vary a little from run to run.
+
+    demo-ocr, inputs of unknown size
+    206 converters: 200 completed, 0 killed, 6 left running.
+    The evidence covers ages 10ms to 8s. Shares are of the converters that reach 10ms.
+
+                    Still                        Completes  Completions   Processor
+    Age  Watched  running                        within 1s         lost  time saved
+     1s      206     100%  ####################      97.1%        97.1%       83.2%
+     2s        6     2.9%  #                            0%           0%       71.6%  <- give up
+     5s        6     2.9%  #                            0%           0%       35.9%
+     8s        6     2.9%  #                                                         <- evidence ends
+
+    Give up after 2s. That loses the completions of 0% of documents.
+    It saves 71.6% of the processor time up to age 8s, or 0.1s a document.
+    Another 2.9% are still running at 8s. If they would have completed, they're lost too.
+
+Each row is an age at which you could give up, and its last two figures say what that would lose and save. Giving up at 1s would lose nearly every document. By 2s only the six that hang are left, so giving up then loses no completion that was seen, and saves the processor time that those six go on to use. The size is unknown because these converters were given no document.
 
 ## Running it
-Build it with `stet release -o out/too-long`. To try it on two hundred quick "converters" and six that hang:
-
-    for i in $(seq 200); do sleep 1.$i & done
-    for i in $(seq 6); do sleep 15 & done
-    out/too-long watch demo.log sleep --every 100ms --for 10s
-    out/too-long report demo.log
-    out/too-long chance demo.log sleep --age 1.5s --within 1s
+For your own converters, leave `watch` running until it has seen plenty of documents, including slow ones, and then run `report`. This page calls a running `watch` the observer.
 
 - `watch LOG PROGRAM...` samples /proc every second, and adds to the log every minute, until Ctrl-C or SIGTERM. You can stop it and start it again on the same log. Run it as the converters' user or as root, or it can't see their inputs.
 - `report LOG` prints each group's curve, compares timeouts, and recommends one or says why it can't.
 - `chance LOG PROGRAM --age 10m` estimates the chance that a converter of that age completes soon. `--size 2.5MB` picks one group.
 - `running LOG [PROGRAM...]` shows the converters that are running now, and which are overdue. Like `watch`, it has to run as their user or as root to see their inputs.
 
-Each command has `--help`. Part of a report on a simulated firm's converters:
-
-    ocr, inputs of 1 MB to 10 MB
-    10,223 converters: 9,692 completed, 432 killed, 99 left running.
-
-                      Still                        Completes  Completions   Processor
-      Age  Watched  running                        within 1m         lost  time saved
-      10s    7,952    80.3%  #################         75.1%        78.2%       95.4%
-       1m    2,463    24.9%  #####                     70.7%        22.7%       83.4%
-       2m      722     7.3%  ##                        53.0%         5.1%       79.2%
-       5m      222     2.2%  #                          2.7%        <0.1%       76.1%  <- give up
-       1h      209     2.2%  #                            0%           0%       39.7%
-       2h        2     2.2%  #                                                         <- evidence ends
-
-    Give up after 5m. That loses the completions of <0.1% of documents.
-    It saves 76.1% of the processor time up to age 2h, or 149.5s a document.
-    Another 2.2% are still running at 2h. If they would have completed, they're lost too.
+Each command has `--help`. In a table, a `?` means that the evidence doesn't give that chance.
 
 **If anything kills converters, list them.** From outside, a kill nearly always looks like a completion. Pass `--killed FILE` to `report`, `chance` and `running`, with a CSV like this. It has to have columns called exactly `pid` and `time`, or it's refused. They can come in any order, and others are ignored. Repeat `--killed` for any number of lists, each with its own header. They count as one list with all their rows.
 
@@ -96,7 +105,7 @@ Save it as kill-overdue.sh, and run `sh kill-overdue.sh demo.log killed.csv`, fo
 - A kill of a converter that the observer never saw gets the warning that no converter fits it. So can one that's made over five minutes after the observer stopped.
 
 ## How it chooses
-The curves are Kaplan-Meier estimates, in which a converter counts only at the ages at which it was watched. A curve stops at the first age at which nothing was. A killed converter is watched for as long as it would have been if it had completed, which is up to the sample that found it gone or dead.
+The curves are Kaplan-Meier estimates, in which a converter counts only at the ages at which it was watched. A curve stops at the first age at which nothing was. A killed converter is watched for as long as it would have been if it had completed, which is up to the sample that found it gone or dead. The estimate assumes that it would have gone on like the others of its age.
 
 It recommends the shortest round timeout that lies inside the curve, is below an age at which a converter of the group was seen alive, loses the completions of at most 1% of documents (`--max-loss`), and saves at least as large a share of processor time as it loses. The curve needs 20 completions first. A timeout doesn't qualify if the curve is at 0% by then, since it gives no weight to the converters that were still running.
 
