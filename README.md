@@ -157,51 +157,51 @@ A converter whose document is missed or mistaken goes by another file among its 
 - **One odd cell gets a whole list of kills refused,** even in a column that's ignored. Write the list in UTF-8 with proper CSV quotes, or leave the other columns out.
 
 ## What's proved
-**Watching and stopping**
-- A process that a sample shows alive, or couldn't read, isn't recorded as having exited or died.
-- The time between two samples counts for every converter that was being watched and could be read, up to the same instant, whether it ended or ran on. After a stall it counts for none. What counts as a stall is only tested.
-- Saving ends no converter. Each save is one line, with those that had ended and with every one that ran on, as far as the latest sample. No end is dated later than that sample.
-- No sample is used once the observer has had a signal to stop, and when it stops without an error, it has saved every sample that it used.
-- Those are the reasons why stopping doesn't make converters look quicker. That the estimates really stay near the truth is only tested. So is what a crash leaves on the disk, and that a sample is true of the instant that it's dated to.
+The compiler proves these for every input. They start from the samples, records and rows that have been read, take each converter's program and input size as given, and end at the answers that are worked out.
 
-**From the log to the groups**
-- Each record that's read goes to the converter with its boot and its process, and to no other. A converter counts between each record's readings, at no age twice, and at none before its first reading. Reading the log's lines is only tested.
-- If a converter's last record says when it was found gone or dead, it also counts from its last sample alive until then, with that processor time. It counts at no other age.
-- A converter completes only if its last record says that it exited. It never completes if its process id is listed as killed, either with no time or with one between its start and its last sample, whatever other converters the row fits. Reading a list's lines, the five minutes' leeway, and that a kill applies to no other converter are only tested.
-- When the lists of kills are loaded, each one is read, and every row that's read from any of them is kept.
-- If a row of the lists fits more than one converter in the log, a warning is written before they're applied to the groups. The warning's wording and its count are only tested, and so is which converters a row fits.
-- Each converter is in just one group, by the program and the input size of its first record. A group has all that was watched of its converters and nothing else, and its oldest age is the greatest at which one of them was seen alive. The boundaries between sizes are only tested.
-- In any log, listing more kills changes no group's count of the watched at any age, never raises a chance of completing, and never turns an unknown one into a number. It changes no converter's processor time.
+**The main promises**
+- **A converter that's still running, or is listed as killed, never counts as completed.** It completes only if its last record says that it exited. It never does if its process id is listed with no time, or with a time between its start and its last sample, whatever other converters the row fits.
+- **A curve never rises.** It's the Kaplan-Meier estimate, rounded down to 15 decimal places at every fall, and has no age at which nothing was watched.
+- **A converter counts only while it was watched.** That's between the readings of each of its records, and from its last one up to any sample that found it gone or dead. It never counts before it was first seen, or twice at one age.
+- **No timeout is recommended beyond the evidence.** Some converter of the group was watched at that age and just beyond it, and one was seen alive at a greater age.
+- **A recommended timeout keeps to your limits.** It's never shorter than the floor. The curve falls by no more than `--max-loss` after it, and stands no higher there than `--max-loss` and `--max-stuck` together. These are facts about the estimate, and not promises about future documents.
+- **A converter is overdue just when it's older than the timeout that's recommended for its own group.** So it's older than the floor, and its group's curve has at least 20 completions.
+- **`running` signals no process and changes no file.** If it can't read a process, it asks the kernel whether that exists, which sends nothing.
 
-**Curves and chances**
-- Each age's counts of watched and completed converters are exact.
-- A curve never rises, and has no age at which nothing was watched. At each age it equals the Kaplan-Meier estimate, rounded down to 15 decimal places at every fall.
-- The chance of completing is what that estimate falls by, starting from the converter's age. It's known if some converter was watched at every age in that time. Otherwise it's unknown, unless the estimate fell to 0 before the first gap, and then it's 100%. A known chance is above 0 just when some converter was seen to complete in that time.
-- The report's curve covers a whole run of watched ages, and no other run has more completions.
+**Timeouts and chances**
+- The counts of watched and completed converters at each age are exact. The report's curve covers a whole run of watched ages, and no other run has more completions.
+- Every round timeout inside that curve is compared, and the shortest that meets the rules in "How it chooses" is chosen. If there's none, the reason that's given is the true one.
+- A timeout below the floor is replaced by exactly the floor if the evidence reaches past that, and otherwise by none. The floor loses no more than the timeout that it replaces.
+- A recommended timeout has just one row among those chosen for the table, and its loss is the curve's own at that age. If it's said to lose nothing, no converter was seen to complete between it and the curve's end.
+- A chance of completing is what the estimate falls by, starting from the converter's age. Across a gap in the evidence it's unknown, unless it had already reached 100%. A known chance is above 0 just when some converter was seen to complete in that time.
 
-**Timeouts**
-- Every round timeout inside the curve is compared. Given 20 completions, the shortest one that meets the rules in "How it chooses" is recommended, unless it's below the floor. If none meets them, or there are fewer completions, none is recommended, and the reason is the true one. The share of processor time that a timeout saves is only tested.
-- Those rules are proved of the rounded curve. So a timeout that loses exactly `--max-loss`, such as 3 documents in 300, can be passed over.
-- No timeout shorter than the floor is recommended. One that would have been is replaced by exactly the floor if the evidence reaches past that, and otherwise by none. The floor's loss is the curve's own at that age, and no more than that of the timeout it replaces.
-- A recommended timeout, even the floor, has just one row among those chosen for the table, with its own figures. The rows' order, the mark and the printed cells are only tested.
-- If a timeout is recommended, even the floor, a converter was watched at that age and just beyond it, and it's below the group's oldest age. The curve falls by no more than `--max-loss` after it, and stands no higher there than `--max-loss` and `--max-stuck` together. These are facts about the estimate, and not promises about future documents.
-- If a recommended timeout is said to lose nothing, no converter was seen to complete between it and the curve's end, and the curve ends above 0%.
+**Groups and kills**
+- Each record goes to the converter with its boot and its process. Each converter is in just one group, by its first record, and a group has all that was watched of its converters and nothing else.
+- When lists of kills are loaded, each is read, and no row that's read is lost. If a row fits several converters, a warning is written before it's applied.
+- Listing more kills changes no count of the watched and no converter's processor time. It never raises a chance of completing, or turns an unknown one into a number.
 
 **What's running now**
-- A converter is overdue just when it's older than the timeout that's recommended for its own group.
-- An overdue converter is older than the floor, and its group's curve has 20 completions. At its age, or at the curve's end if it's older, the share still running is at most `--max-loss` and `--max-stuck` together.
-- Each converter that's found was alive when `running` looked. If the log has its boot, id and start, it keeps its logged program and size. Otherwise its command was recognized, and it has no group unless an input was found for it.
-- `--overdue` takes just the overdue ones among those, each with its workers. Each worker was alive and descends from its converter, and no process is named twice. That no converter or worker is missed, and the order of the converters, are only tested.
-- `running` signals no process and changes no file, and looks at the processes only after reading the log and the lists. If it can't read a process, it asks the kernel whether that exists, which sends nothing.
-- That its chances are written just as `chance` writes them is only tested.
+- `running` looks at the processes only after reading the log and the lists, and each converter that it finds was alive then.
+- If the log has a converter's boot, id and start, it keeps its logged program and size. Otherwise its command was recognized, and it has no group unless an input was found for it.
+- `--overdue` takes just the overdue ones among those that were found, each with its workers. Each worker was alive and descends from its converter, and no process is named twice.
 
-**Where the proofs stop**
-- They take each converter's program and input size as given. Recognizing it and finding its document are only tested. If the wrong file is taken for its document, it goes in the wrong group, and can be overdue by that group's timeout.
-- That `report`, `chance` and `running` pass on the right lists, group, limits and floor, and print the answers that they get, is only tested.
+**Watching and stopping**
+- A process that a sample shows alive, or couldn't read, isn't recorded as having ended.
+- The time between two samples counts alike for every converter that was being watched and could be read, whether it ended or ran on. After a stall it counts for none.
+- Saving ends no converter. Each save is one line, which has those that had ended and every one that ran on, as far as the latest sample.
+- The observer uses no sample once it has had a signal to stop. If it stops without an error, it has saved every sample that it used.
 
 ## What's only tested
-Everything else is, including reading /proc, recognizing converters and their inputs, the log's format, processor time, and the printed text. The tests compare the estimates with slow models, a published curve, and three simulations whose true lifetimes are known. In one, only hung converters are killed. In the other two, kills and completions fall at the same ages, and in one of those the observer stalls or crashes every few samples. In all three, a kill says nothing about when a converter of that age would have completed, as the estimate assumes. The tests also stop the observer by signals, kills and power cuts, end converters in the middle of a sample, and run it against real processes. They run `running`, and the script above, against real processes too, and compare the file that's found for each of hundreds of drawn paths with the one that Linux finds.
+Everything else is only tested, and in particular these jobs:
+- **Seeing converters.** That covers reading /proc, recognizing a converter, finding its document, dating a sample, telling a stall, and missing no converter or worker.
+- **Reading and writing files.** That covers the lines of the log and of the lists, and what a crash leaves on the disk. The order of a record's readings is also checked whenever one is made or read.
+- **Sorting and matching.** That covers the boundaries between sizes, a kill's five minutes of leeway, that a kill applies to no other converter, and the counts in the warnings.
+- **Working out processor time.** That covers the share that a timeout saves, which the choice of a timeout depends on.
+- **Passing on options and printing answers.** That covers whether each command uses the right lists, group, limits and floor, the order and wording of all that's printed, and that `running` gives the same chances as `chance`.
+- **Staying near the truth.** The estimates are compared with slow models, a published curve, and three simulations whose true lifetimes are known. Those have kills, stalls and crashes, but none has kills that depend on when a converter would have completed.
+- **Killing overdue converters.** The script above is run, just as it's written here, against real processes.
 
-The order of a record's readings is checked at run time, whenever one is made or read.
+The tests in src/ run the commands on a simulated machine, where they also stop the observer by signals, kills and power cuts. The scripts in test/ run the built program against real processes and large logs. To check it all, run `stet prove --thorough` and then `stet test --thorough --scripts`.
 
+## Speed
 A report on a 1 GB log of half a million converters took 11 s and 500 MB. With a thousand converters running and two million in the log, `running` took about as long as `report`. Watching a machine with 2,000 processes took 8% of one core.
