@@ -31,7 +31,11 @@ pub data Group {
   oldest_alive: Duration,
 }
 
-pub fn Group.key(self) -> GroupKey { (copy @program, @size) }
+pub fn Group.key(self) -> GroupKey {
+  claim result == (@program, @size)  // Other claims know a group by its key.
+
+  (copy @program, @size)
+}
 
 pub spec fn belongs(converter: Converter, key: GroupKey) -> Bool {
   (program, size) = key
