@@ -205,8 +205,9 @@ pub fn Curve.best(evidence: Evidence) -> Curve? {
       reached == 0s
     }
 
-    // No run of the ages so far has more completions than the best curve.
     invariant most == completions_on(evidence.stretches, best)
+
+    // No run of the ages so far has more completions than the best curve.
     invariant has_most_completions(evidence.stretches, most, reached)
 
     curve = Curve.from_age(evidence, start)
